@@ -28,15 +28,53 @@ fn Step.pooled_with(self, next: Step) -> Step {
   Step { low: @low, high: next.high, size: @size + next.size, spam: @spam + next.spam }
 }
 
+// Both the scores and the probability rise from each step to every later one.
+spec fn rises(steps: [Step]) -> Bool {
+  every j in 0..steps.size {
+    every i in 0..j {
+      steps[i].high < steps[j].low and steps[i].spam * steps[j].size < steps[j].spam * steps[i].size
+    }
+  }
+}
+
+// The step's counts are those of the examples in its range of scores.
+spec fn describes(step: Step, examples: [Example]) -> Bool {
+  step.size == examples.count(example => step.low <= example.score <= step.high)
+    and step.spam
+      == examples.count(example => step.low <= example.score <= step.high and example.is_spam)
+}
+
 // Returns the steps in rising order.
 pub fn fit(examples: [Example]) -> List<Step> {
+  claim never panics  // So Step's rule, which keeps a probability from 0 to 1, is never broken.
+  claim rises(result)
+  claim every step in result { describes(step, examples) }
+
+  // A step's probability times its size is its `spam`, so these two say that the weighted mean of
+  // the probabilities is the examples' spam fraction.
+  claim result.sum(step => step.size) == examples.size
+  claim result.sum(step => step.spam) == examples.count(example => example.is_spam)
+
   // Among equal scores spam has to come first. Otherwise a wanted message could be pooled with the
   // steps below it before the spam that lifts its score clear of them has been seen.
   sorted = examples.sorted_by(example => (example.score, not example.is_spam))
   var steps = List<Step>()
-  for example in sorted {
+  for at, example in sorted {
+    invariant rises(steps) and divides(steps, sorted[..at])
+    invariant steps.sum(step => step.size) == at
+    invariant steps.sum(step => step.spam) == sorted[..at].count(each => each.is_spam)
+    invariant every step in steps { at > 0 and step.high <= sorted[at - 1].score }
+
     var top = Step.of(example)
     while steps.last() is some(previous) and not previous.is_below(top) {
+      invariant top.high == example.score and top.size <= at + 1
+      invariant rises(steps) and divides(steps, sorted[..at + 1 - top.size])
+      invariant pools(top, sorted[at + 1 - top.size..at + 1])
+      invariant every step in steps { step.high <= top.low }
+      invariant steps.sum(step => step.size) + top.size == at + 1
+      invariant steps.sum(step => step.spam) + top.spam
+        == sorted[..at + 1].count(each => each.is_spam)
+
       top = previous.pooled_with(top)
       _ = steps.pop()
     }
@@ -44,5 +82,65 @@ pub fn fit(examples: [Example]) -> List<Step> {
     steps.push(top)
   }
 
+  proof rising_runs_are_ranges(steps, sorted)
+  prove every step in steps { describes(step, examples) } by {
+    order_is_ignored(step, sorted, examples)
+  }
+
   steps
+}
+
+// The rest of this file is the proof that each step describes its range of scores.
+
+// The step was made from exactly these examples.
+spec fn pools(step: Step, run: [Example]) -> Bool {
+  step.size == run.size
+    and step.spam == run.count(example => example.is_spam)
+    and every example in run { step.low <= example.score <= step.high }
+}
+
+// The steps were made from consecutive runs of the examples, which leave none out.
+spec fn divides(steps: [Step], examples: [Example]) -> Bool {
+  last = steps.last() else return examples.size == 0
+  start = examples.size - last.size
+  start >= 0
+    and pools(last, examples[start..])
+    and divides(steps[..steps.size - 1], examples[..start])
+}
+
+proof fn rising_runs_are_ranges(steps: [Step], examples: [Example]) {
+  require rises(steps), divides(steps, examples)
+  claim every step in steps { describes(step, examples) }
+  claim every example in examples {
+    steps.size > 0 and example.score <= steps[steps.size - 1].high
+  }
+
+  if steps.last() is some(last) {
+    start = examples.size - last.size
+    earlier = steps[..steps.size - 1]
+    rising_runs_are_ranges(earlier, examples[..start])
+    prove examples == examples[..start] + examples[start..]
+    prove every step in earlier { describes(step, examples) } by {
+      others_are_ignored(step, examples[..start], examples[start..])
+    }
+
+    run_is_described(last, examples[start..])
+    others_are_ignored(last, examples[start..], examples[..start])
+  }
+}
+
+proof fn run_is_described(step: Step, run: [Example]) {
+  require pools(step, run)
+  claim describes(step, run)
+}
+
+proof fn others_are_ignored(step: Step, examples: [Example], others: [Example]) {
+  require describes(step, examples)
+  require every other in others { other.score < step.low or step.high < other.score }
+  claim describes(step, examples + others) and describes(step, others + examples)
+}
+
+proof fn order_is_ignored(step: Step, a: [Example], b: [Example]) {
+  require describes(step, a), is_permutation(a, b)
+  claim describes(step, b)
 }
