@@ -1,0 +1,44 @@
+// What the calibration needs to know about one message, read from its bytes.
+import extra/mime
+import ./scores { Score }
+
+// What a message's score header holds. The texts are the header's value.
+pub type Reading = scored(Score) | missing | not_a_number(Text) | too_large(Text)
+
+pub data Facts { id: Text?, score: Reading }
+
+pub fn inspect(bytes: [u8], score_header: Str) -> Facts {
+  // Spam is often malformed, so what can be read of a malformed message is used.
+  (message, _) = mime.parse(bytes, mime.Limits {})
+  Facts { id: message_id(message.headers), score: read_score(message.headers, score_header) }
+}
+
+// Returns the ID without its angle brackets, which some senders leave out.
+fn message_id(headers: mime.Headers) -> Text? {
+  // This decodes bytes that aren't UTF-8, all of which parse_message_ids would read as one
+  // character.
+  value = try headers.get_text("message-id")
+  id: Text = mime.parse_message_ids(value).first() else value.trim_chars(id_padding)
+  if id.is_empty() { none } else { id }
+}
+
+const id_padding = ascii_set("<> \t")
+
+// Each delivery adds its fields at the top, so the first one is the latest filter's.
+fn read_score(headers: mime.Headers, name: Str) -> Reading {
+  field = headers.get(name) else return :missing
+  value = field.utf8_lossy()
+  score = scores.parse(without_comment(value)) catch e {
+    return match e {
+      :not_a_number => :not_a_number(value)
+      :too_large => :too_large(value)
+    }
+  }
+
+  :scored(score)
+}
+
+// Exim writes a score with a comment after it, as in "7.3 (+++++++)".
+fn without_comment(value: Str) -> Str {
+  if value.ends_with(")") { value.cut('(').0.trim() } else { value }
+}

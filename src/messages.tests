@@ -1,0 +1,69 @@
+import tasks
+
+fn facts(text: Str) -> Facts { inspect(text, "X-Spam-Score") }
+fn scored(text: Str) -> Reading { :scored(scores.parse(text)) }
+
+test "the score is read however its field is laid out" {
+  header = each(
+    "X-Spam-Score: 7.3\n",
+    "x-spam-score:7.3 \r\n",
+    "X-Spam-Score:\n\t7.3\n",
+    "X-Spam-Score: 7.3 (+++++++)\n",
+    "X-Spam-Score: 7.3\nX-Spam-Score: -100\n",
+  )
+
+  expect facts("To: a@x\n{header}\nbody\n").score == scored("7.3")
+}
+
+test "only the named field of the message's own header is a score" {
+  expect facts("X-Spam-Scores: 1\n\nX-Spam-Score: 2\n").score == :missing
+  expect facts("").score == :missing
+  expect inspect("X-Spam-Score: 1\nX-Other: 2\n\n", "X-Other").score == scored("2")
+}
+
+test "a value that isn't a usable number is kept for the report" {
+  value = each("", "high", "NaN", "7,3", "7.3 points", "7.3 (open", "(7.3)")
+  expect facts("X-Spam-Score: {value}\n\n").score == :not_a_number(value)
+  expect facts("X-Spam-Score: 1e400\n\n").score == :too_large("1e400")
+}
+
+test "a Message-ID is the same however its field is laid out" {
+  value = each("<a@X>", "\n <a@X>", "<a@X> (added by postmaster)", "a@X", "<a@X")
+  expect facts("Message-Id: {value}\n\n").id == "a@X"
+}
+
+test "an empty Message-ID is none" {
+  expect facts(each("To: a@x\n\n", "Message-ID:\n\n", "Message-ID: <>\n\n")).id is none
+}
+
+test "Message-IDs that aren't UTF-8 stay apart" {
+  ids = [u8(0xe8), 0xe9].map(byte => inspect(concat(["Message-ID: <", [byte], "@x>\n\n"]), "X").id)
+  expect ids[0] != ids[1]
+}
+
+const sample = """
+  Message-ID: <a@x>
+  X-Spam-Score: -7.3e1 (--)
+  Subject: Fwd: =?utf-8?Q?caf=C3=A9?=
+  Content-Type: multipart/mixed; boundary=b
+
+  --b
+
+  text
+  --b
+  Content-Type: message/rfc822
+
+  Message-ID: <b@x>
+
+  --b--
+  """
+
+test "damaged mail doesn't crash or hang the program" (position: u16, new_byte: u8?) {
+  var input = copy sample.bytes
+  index = Int(position) % input.size
+  if new_byte is some(byte) { input[index] = byte } else { input.truncate(index) }
+  _ = tasks.isolated(
+    limits: tasks.Limits { cpu: :total(1s), memory: 1 << 28 },
+    () => inspect(input, "X-Spam-Score"),
+  )
+}
