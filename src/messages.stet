@@ -1,16 +1,21 @@
 // What the calibration needs to know about one message, read from its bytes.
 import extra/mime
+import ./forwarding
 import ./scores { Score }
 
 // What a message's score header holds. The texts are the header's value.
 pub type Reading = scored(Score) | missing | not_a_number(Text) | too_large(Text)
 
-pub data Facts { id: Text?, score: Reading }
+pub data Facts { id: Text?, score: Reading, is_forwarded: Bool }
 
 pub fn inspect(bytes: [u8], score_header: Str) -> Facts {
   // Spam is often malformed, so what can be read of a malformed message is used.
   (message, _) = mime.parse(bytes, mime.Limits {})
-  Facts { id: message_id(message.headers), score: read_score(message.headers, score_header) }
+  Facts {
+    id: message_id(message.headers),
+    score: read_score(message.headers, score_header),
+    is_forwarded: forwarding.is_forwarded(message),
+  }
 }
 
 // Returns the ID without its angle brackets, which some senders leave out.

@@ -58,6 +58,10 @@ const sample = """
   --b--
   """
 
+test "a forward has its own ID and score, and not those of what it carries" {
+  expect facts(sample) == Facts { id: "a@x", score: scored("-73"), is_forwarded: true }
+}
+
 test "damaged mail doesn't crash or hang the program" (position: u16, new_byte: u8?) {
   var input = copy sample.bytes
   index = Int(position) % input.size

@@ -1,0 +1,54 @@
+fn is_forward(text: Str) -> Bool { is_forwarded(mime.parse(text, mime.Limits {}).0) }
+
+const original = "From: a@x\nMessage-ID: <a@x>\n\nBuy now\n"
+
+// Returns a multipart of some text and this part.
+fn carrying(part: Str, boundary: Str = "b") -> Text {
+  "Content-Type: multipart/mixed; boundary={boundary}\n\n--{boundary}\n\nSee this\n"
+    + "--{boundary}\n{part}\n--{boundary}--\n"
+}
+
+test "a message with another attached is a forward, at any depth" {
+  header = each(
+    "Content-Type: message/rfc822",
+    "Content-Type: Message/RFC822\nContent-Disposition: inline",
+    "Content-Type: message/global",
+    "Content-Type: message/rfc822\nContent-Transfer-Encoding: base64",
+    "Content-Type: application/octet-stream; name=\"Offer.EML\"",
+  )
+
+  part = "{header}\n\n{original}"
+  expect is_forward(part)
+  expect is_forward(carrying(part))
+  expect is_forward(carrying(carrying(part, "c")))
+}
+
+test "a digest's parts are messages" {
+  expect is_forward("Content-Type: multipart/digest; boundary=b\n\n--b\n\n{original}\n--b--\n")
+}
+
+test "other attachments don't make a forward" {
+  expect not is_forward(original)
+  expect not is_forward(carrying("Content-Type: application/pdf; name=a.pdf\n\n%PDF"))
+  expect not is_forward(carrying("\nContent-Type: message/rfc822\n"))
+}
+
+const report_header = "Content-Type: message/rfc822; x-spam-type=original\n\n"
+
+test "SpamAssassin's report is a forward only if the mail inside it is" {
+  expect not is_forward(carrying(report_header + original))
+  expect is_forward(
+    carrying(report_header + carrying("Content-Type: message/rfc822\n\n{original}", "c"))
+  )
+}
+
+test "a redirected message is a forward" {
+  expect is_forward("{each("Resent-From: b@x", "RESENT-Message-ID: <b@x>")}\n{original}")
+}
+
+test "an inline forward needs both the subject and a quoted sender" {
+  subject = each("Fwd: Offer", "FW: Offer", "[SPAM] [list] fwd:Offer", "***SPAM*** Fw: Offer")
+  expect is_forward("Subject: {subject}\n\n--- Forwarded message ---\n{original}")
+  expect not is_forward("Subject: {subject}\nFrom: a@x\n\nBuy now\n")
+  expect not is_forward("Subject: Re: {subject}\n\n--- Original message ---\n{original}")
+}
