@@ -1,0 +1,28 @@
+// Reads a saved folder, which is an mbox file.
+import io
+import system
+import extra/mbox
+import ./messages
+import ./selection { Label, Message }
+
+// The messages of the folders that have been read, and the count of those marked as deleted.
+pub data Mail { messages: List<Message> = [], deleted: Size = 0 }
+
+// Only one message's bytes are in memory at a time.
+pub fn Mail.add_folder(edit self, path: Path, name: Str, label: Label, score_header: Str) {
+  var file = io.reader(path), reader = mbox.Reader.new(), number = 0
+  reader.max_message_bytes = system.no_limit
+  loop {
+    var message = reader.next(() => file.next()) else return
+    if message.is_folder_data() { continue }
+    number += 1
+
+    // A message that was moved to the other folder stays in this file until it's compacted.
+    if message.take_flags().standard.has(:deleted) {
+      @deleted += 1
+    } else {
+      facts = messages.inspect(message.bytes, score_header)
+      @messages.push(Message { folder: name, number, label, facts })
+    }
+  }
+}

@@ -1,0 +1,128 @@
+// Lays out the results as text.
+import decimal
+import printf
+import unicode
+import ./folders { Mail }
+import ./isotonic { Step }
+import ./messages { Facts }
+import ./selection { Message, Selection }
+
+// Sections with nothing in them are left out.
+pub fn render(mail: Mail, chosen: Selection, steps: [Step]) -> Text {
+  var sections: List<Text> = [summary(mail, chosen)]
+  if not steps.is_empty() { sections.push(calibration(steps)) }
+  if not chosen.conflicts.is_empty() { sections.push(conflicts(mail.messages, chosen.conflicts)) }
+  if mail.messages.any(message => not flaws_of(message.facts).is_empty()) {
+    sections.push(left_out(mail.messages))
+  }
+
+  sections.join("\n")
+}
+
+// Returns the fraction to four places. Rounding keeps the order of any two fractions.
+fn fraction(part: Size, whole: Size) -> Text {
+  decimal.text(part.mul_div(10_000, whole, :half_up) else panic("a fraction is of something"), 4)
+}
+
+fn section(title: Str, rows: [List<Text>], alignments: [unicode.Align]) -> Text {
+  "{title}\n{unicode.format_table(rows, alignments)}"
+}
+
+// Why a message can't be an example, whatever else is in the folders.
+table Flaw  | title: Str {
+  forwarded | "forwarded copy"
+  no_score  | "no score"
+  bad_score | "unusable score"
+  no_id     | "no Message-ID"
+}
+
+fn flaws_of(facts: Facts) -> List<Flaw> {
+  var flaws = List<Flaw>()
+  if facts.is_forwarded { flaws.push(:forwarded) }
+  match facts.score {
+    :scored(_) => {}
+    :missing => flaws.push(:no_score)
+    :not_a_number(_) | :too_large(_) => flaws.push(:bad_score)
+  }
+
+  if facts.id is none { flaws.push(:no_id) }
+  flaws
+}
+
+// Each message is in just one of the rows below the total, so they add up to it.
+fn summary(mail: Mail, chosen: Selection) -> Text {
+  var flawed = [0; 4], conflicted = 0, usable = 0
+  for message in mail.messages {
+    if flaws_of(message.facts).first() is some(flaw) {
+      flawed[Int(flaw)] += 1
+    } else if message.facts.id is some(id) and chosen.conflicts.has(id) {
+      conflicted += 1
+    } else {
+      usable += 1
+    }
+  }
+
+  used = chosen.examples.size
+  spam = chosen.examples.values().count(example => example.is_spam)
+  var rows: List<List<Text>> = [
+    ["messages read", "{mail.messages.size + mail.deleted}"],
+    ["  marked as deleted", "{mail.deleted}"],
+  ]
+  for flaw in Flaw.all { rows.push(["  {flaw.title}", "{flawed[Int(flaw)]}"]) }
+  rows.push(["  conflicted", "{conflicted}"])
+  rows.push(["  repeated Message-ID", "{usable - used}"])
+  rows.push(["  used as spam", "{spam}"])
+  rows.push(["  used as wanted", "{used - spam}"])
+  if used > 0 { rows.push(["spam fraction", fraction(spam, used)]) }
+  section("Summary", rows, [:left, :right])
+}
+
+fn calibration(steps: [Step]) -> Text {
+  var rows: List<List<Text>> = [["from", "to", "examples", "spam", "probability"]]
+  for step in steps {
+    rows.push([
+      "{step.low}",
+      "{step.high}",
+      "{step.size}",
+      "{step.spam}",
+      fraction(step.spam, step.size),
+    ])
+  }
+
+  section("Calibration", rows, [unicode.Align.right; 5])
+}
+
+// Lists every copy of each conflicted Message-ID, so that the wrong one can be found and moved.
+fn conflicts(mail: [Message], ids: Set<Text>) -> Text {
+  copies = mail.filter(message => message.facts.id is some(id) and ids.has(id))
+  var lines = "Conflicts\n"
+  for _, group in copies.group_by(message => message.facts.id) {
+    for message in group { lines.add(line(message, "filed as {message.label.name}")) }
+  }
+
+  lines
+}
+
+fn left_out(mail: [Message]) -> Text {
+  var lines = "Left out\n"
+  for message in mail {
+    reasons = flaws_of(message.facts).map(flaw => explain(flaw, message.facts))
+    if not reasons.is_empty() { lines.add(line(message, reasons.join("; "))) }
+  }
+
+  lines
+}
+
+fn explain(flaw: Flaw, facts: Facts) -> Text {
+  match (flaw, facts.score) {
+    (:bad_score, :not_a_number(value)) => "the score \"{value}\" isn't a number"
+    (:bad_score, :too_large(value)) => "the score \"{value}\" is too large"
+    else => flaw.title
+  }
+}
+
+// These lines aren't a table, where one sender's enormous Message-ID would widen every row.
+fn line(message: Message, remark: Str) -> Text {
+  id = if message.facts.id is some(id) { " <{id}>" } else { "" }
+  printf.replace_control_chars("{message.folder} #{message.number}{id}: {remark}") + "\n"
+}
