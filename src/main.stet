@@ -2,15 +2,18 @@
 import cli
 import io
 import extra/mbox
+import ./bands
 import ./folders { Mail }
 import ./isotonic
 import ./report
+import ./scores
 import ./selection { Label }
 
 // Works out what a mail filter's scores mean, from saved folders of spam and wanted mail.
 data Options {
   folders: List<Folder>,
-  header: HeaderName = "X-Spam-Score",  // the header that holds the score
+  header: HeaderName = "X-Spam-Score",   // the header that holds the score
+  band_width: bands.Width = scores.one,  // the width of a score band
 }
   where folders.any(folder => folder is :spam(_)), "--spam is needed",
     folders.any(folder => folder is :wanted(_)), "--wanted is needed",
@@ -25,7 +28,9 @@ type HeaderName = Text
   where it.size > 0 and it.bytes.all(byte => byte is '!'..='~' and byte != ':'),
     "has to be a header's name, with no colon"
 
-Options is cli.Cli { header as "--header NAME" }
+Options is cli.Cli {
+  header as "--header NAME", band_width as "--band-width WIDTH"
+}
 
 Folder is cli.Cli {
   spam as "--spam MBOX", wanted as "--wanted MBOX", more as "MBOX"
@@ -64,8 +69,10 @@ fn main() -> u8 {
   options = cli.read<Options>("calibrate") catch e { return cli.report(e) }
   mail = read_mail(options) catch e { return io.report(2, "calibrate: {e}") }
   chosen = selection.select(mail.messages)
-  steps = isotonic.fit(chosen.examples.values())
-  io.with_stdout(print => print(report.render(mail, chosen, steps))) catch e {
+  examples = chosen.examples.values()
+  steps = isotonic.fit(examples)
+  measured = bands.measure(examples, steps, options.band_width)
+  io.with_stdout(print => print(report.render(mail, chosen, steps, measured))) catch e {
     return io.report(3, "calibrate: the output is incomplete: {e}")
   }
 

@@ -55,6 +55,18 @@ test "--header names the score header" with scenarios {
   })
 }
 
+test "bands are 1 wide, unless --band-width says otherwise" with scenarios {
+  with_folders(mail("a", "1.5") + mail("b", "3"), mail("c", "1") + mail("d", "2"), () => {
+    expect rows(run_command(both), "Reliability")[1..] == [
+      "1 2 2 1 0.2500 0.5000 0.0945 to 0.9055",
+      "2 3 1 0 0.5000 0.0000 0.0000 to 0.7935",
+      "3 4 1 1 1.0000 1.0000 0.2065 to 1.0000",
+    ]
+    expect rows(run_command("{both} --band-width 3.5"), "Reliability")[1..]
+      == ["0 3.5 4 2 0.5000 0.5000 0.1500 to 0.8500"]
+  })
+}
+
 test "a message that was moved, and is only marked as deleted, makes no conflict" with scenarios {
   moved = mail("a", "5", each("X-Status: D\n", "X-Mozilla-Status: 0009\n"))
   with_folders(mail("a", "5"), moved, () => {
@@ -159,6 +171,9 @@ test "a wrong command line is refused" with scenarios {
     expect run_command("--wanted inbox") == usage_error("--spam is needed")
     expect run_command("--spam junk") == usage_error("--wanted is needed")
     expect run_command("junk {both}") == usage_error("a folder has to follow --spam or --wanted")
+    expect run_command("{both} --band-width {each("0", "-1", "1e-30")}")
+      == usage_error("--band-width: has to be above 0")
+    expect run_command("{both} --band-width wide") == usage_error("--band-width has to be a number")
     expect run_command("{both} --header X-Score:")
       == usage_error("--header: has to be a header's name, with no colon")
   })

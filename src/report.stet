@@ -2,15 +2,17 @@
 import decimal
 import printf
 import unicode
+import ./bands { Band }
 import ./folders { Mail }
 import ./isotonic { Step }
 import ./messages { Facts }
 import ./selection { Message, Selection }
 
 // Sections with nothing in them are left out.
-pub fn render(mail: Mail, chosen: Selection, steps: [Step]) -> Text {
+pub fn render(mail: Mail, chosen: Selection, steps: [Step], measured: [Band]) -> Text {
   var sections: List<Text> = [summary(mail, chosen)]
   if not steps.is_empty() { sections.push(calibration(steps)) }
+  if not measured.is_empty() { sections.push(reliability(measured)) }
   if not chosen.conflicts.is_empty() { sections.push(conflicts(mail.messages, chosen.conflicts)) }
   if mail.messages.any(message => not flaws_of(message.facts).is_empty()) {
     sections.push(left_out(mail.messages))
@@ -90,6 +92,26 @@ fn calibration(steps: [Step]) -> Text {
   }
 
   section("Calibration", rows, [unicode.Align.right; 5])
+}
+
+fn reliability(measured: [Band]) -> Text {
+  var rows: List<List<Text>> = [
+    ["from", "below", "examples", "spam", "fitted", "observed", "95% interval"],
+  ]
+  for band in measured {
+    (low, high) = band.interval()
+    rows.push([
+      "{band.low}",
+      "{band.high}",
+      "{band.size}",
+      "{band.spam}",
+      band.mean_fitted.to_fixed(4),
+      fraction(band.spam, band.size),
+      "{low.to_fixed(4)} to {high.to_fixed(4)}",
+    ])
+  }
+
+  section("Reliability", rows, [unicode.Align.right; 7])
 }
 
 // Lists every copy of each conflicted Message-ID, so that the wrong one can be found and moved.

@@ -8,6 +8,8 @@ const max_whole_digits = 19  // With the places, this leaves room in an i128 to 
 // A count of the smallest place.
 pub type Score = distinct i128
 
+pub const one = Score(1_000_000_000_000_000_000)
+
 pub type ScoreError = not_a_number | too_large
 
 // Reads text such as "7", "-0.25" or "1.5e-7". Digits past the last place are dropped.
@@ -28,4 +30,12 @@ pub fn parse(text: Str) -> Score {
 
 pub Score is Shown {
   fn text(self) -> Text { decimal.text(i128(self), places).without_trailing_zeros() }
+}
+
+pub Score is FromText {
+  misfit = "has to be a number"
+
+  fn read(text: Str) -> Score? {
+    parse(text) catch _ { none }
+  }
 }
