@@ -186,3 +186,70 @@ test "a reader that goes away ends the tool with 141" with scenarios {
     expect process.wait_for_exit(1m) == 141
   })
 }
+
+// Generated mail has few IDs and scores, so that repeats, conflicts and ties are common.
+type SmallId = Int where 0 <= it <= 11
+type SmallScore = Int where -2 <= it <= 3
+type Kind = plain | attached | redirected | no_score | bad_score | no_id
+data Drawn { id: SmallId, score: SmallScore, kind: Kind }
+
+fn Drawn.entry(self) -> Text {
+  match @kind {
+    :plain => mail("{@id}", "{@score}")
+    :attached => mail(
+      "{@id}",
+      "{@score}",
+      "Content-Type: message/rfc822\n\nMessage-ID: <0>\nX-Spam-Score: 9\n",
+    )
+    :redirected => mail("{@id}", "{@score}", resent)
+    :no_score => entry("Message-ID: <{@id}>\n")
+    :bad_score => mail("{@id}", "{@score} stars")
+    :no_id => entry("X-Spam-Score: {@score}\n")
+  }
+}
+
+fn number(cell: Str) -> F64 { cell.to_float() else panic("{cell} isn't a number") }
+
+test "the printed report keeps the spec's rules" (junk: List<Drawn>, inbox: List<Drawn>)
+    with scenarios {
+  var used = List<(F64, Bool)>(), conflicted_copies = 0
+  for id in 0..=11 {
+    as_spam = junk.filter(drawn => drawn.id == id and drawn.kind != :no_id)
+    as_wanted = inbox.filter(drawn => drawn.id == id and drawn.kind != :no_id)
+    copies = as_spam + as_wanted
+    if as_spam.size > 0 and as_wanted.size > 0 {
+      conflicted_copies += copies.size
+    } else if copies.first_where(drawn => drawn.kind == :plain) is some(first) {
+      used.push((F64(first.score), as_spam.size > 0))
+    }
+  }
+
+  with_folders(
+    junk.map(drawn => drawn.entry()).join(""),
+    inbox.map(drawn => drawn.entry()).join(""),
+    () => {
+      result = run_command(both)
+      expect result.exit_code == if used.is_empty() { 1 } else { 0 }
+      expect result.stdout.count(": filed as ") == conflicted_copies
+      expect result.stdout.count(" #") - conflicted_copies
+        == (junk + inbox).count(drawn => drawn.kind != :plain)
+      if used.is_empty() { return }
+
+      var previous = 0.0, total = 0.0, weighted = 0.0
+      for row in steps(result) {
+        [low, high, size, spam, probability] =
+          row.words().map(cell => number(cell)) else panic("a row has five cells")
+        inside = used.filter(example => low <= example.0 <= high)
+        expect (size, spam) == (F64(inside.size), F64(inside.count(example => example.1)))
+        expect previous <= probability <= 1.0
+        previous = probability
+        total += size
+        weighted += size * probability
+      }
+
+      // Printing to four places moves a probability by at most half of the last one.
+      expect total == F64(used.size)
+      expect ((weighted - F64(used.count(example => example.1))) / total).abs() <= 0.00005
+    },
+  )
+}
