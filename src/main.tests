@@ -139,6 +139,20 @@ test "an unusable message is reported with all its reasons, even if another copy
   })
 }
 
+test "a forward that's hidden past the limits on parts isn't used" with scenarios {
+  cover = each(
+    "Content-Type: multipart/mixed; boundary=b\n\n" + "--b\n\n".repeat(10_001) + "--b\n",
+    "Content-Type: message/rfc822; x-spam-type=original\n\n".repeat(200),
+  )
+
+  with_folders(mail("a", "5", cover + "Content-Type: message/rfc822\n\nTo: a@x\n"), "", () => {
+    result = run_command(both)
+    expect result.exit_code == 1
+    expect rows(result, "Left out")
+      == ["junk #1 <a>: its parts are too intricate to rule out a forward"]
+  })
+}
+
 test "a sender can't write to the terminal through the report" with scenarios {
   with_folders(mail("a\u{1b}c", "\u{1b}[2J"), "", () => {
     expect rows(run_command(both), "Left out")

@@ -1,19 +1,23 @@
 // What the calibration needs to know about one message, read from its bytes.
+import system
 import extra/mime
 import ./forwarding
 import ./scores { Score }
 
-// What a message's score header holds. The texts are the header's value.
-pub type Reading = scored(Score) | missing | not_a_number(Text) | too_large(Text)
+// What a message's score header holds. The texts are the header's value. `unchecked` means that
+// the message is too intricate to read in full, so its score may be a forwarded copy's.
+pub type Reading = scored(Score) | missing | not_a_number(Text) | too_large(Text) | unchecked
 
 pub data Facts { id: Text?, score: Reading, is_forwarded: Bool }
 
 pub fn inspect(bytes: [u8], score_header: Str) -> Facts {
   // Spam is often malformed, so what can be read of a malformed message is used.
-  (message, _) = mime.parse(bytes, mime.Limits {})
+  (message, problems) = mime.parse(bytes, mime.Limits { max_header_bytes: system.no_limit })
+  is_partly_read =
+    problems.any(problem => problem is :too_deep | :too_many_parts | :header_too_long)
   Facts {
     id: message_id(message.headers),
-    score: read_score(message.headers, score_header),
+    score: if is_partly_read { :unchecked } else { read_score(message.headers, score_header) },
     is_forwarded: forwarding.is_forwarded(message),
   }
 }

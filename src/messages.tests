@@ -41,6 +41,10 @@ test "Message-IDs that aren't UTF-8 stay apart" {
   expect ids[0] != ids[1]
 }
 
+test "a score is found at the end of a header of several megabytes" {
+  expect facts("To: {"a@x,\n ".repeat(400_000)}b@x\nX-Spam-Score: 1\n\n").score == scored("1")
+}
+
 const sample = """
   Message-ID: <a@x>
   X-Spam-Score: -7.3e1 (--)

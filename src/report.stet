@@ -44,7 +44,7 @@ fn flaws_of(facts: Facts) -> List<Flaw> {
   match facts.score {
     :scored(_) => {}
     :missing => flaws.push(:no_score)
-    :not_a_number(_) | :too_large(_) => flaws.push(:bad_score)
+    :not_a_number(_) | :too_large(_) | :unchecked => flaws.push(:bad_score)
   }
 
   if facts.id is none { flaws.push(:no_id) }
@@ -139,6 +139,7 @@ fn explain(flaw: Flaw, facts: Facts) -> Text {
   match (flaw, facts.score) {
     (:bad_score, :not_a_number(value)) => "the score \"{value}\" isn't a number"
     (:bad_score, :too_large(value)) => "the score \"{value}\" is too large"
+    (:bad_score, :unchecked) => "its parts are too intricate to rule out a forward"
     else => flaw.title
   }
 }
