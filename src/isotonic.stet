@@ -120,24 +120,14 @@ proof fn rising_runs_are_ranges(steps: [Step], examples: [Example]) {
     earlier = steps[..steps.size - 1]
     rising_runs_are_ranges(earlier, examples[..start])
     prove examples == examples[..start] + examples[start..]
-    prove every step in earlier { describes(step, examples) } by {
-      others_are_ignored(step, examples[..start], examples[start..])
-    }
 
     run_is_described(last, examples[start..])
-    others_are_ignored(last, examples[start..], examples[..start])
   }
 }
 
 proof fn run_is_described(step: Step, run: [Example]) {
   require pools(step, run)
   claim describes(step, run)
-}
-
-proof fn others_are_ignored(step: Step, examples: [Example], others: [Example]) {
-  require describes(step, examples)
-  require every other in others { other.score < step.low or step.high < other.score }
-  claim describes(step, examples + others) and describes(step, others + examples)
 }
 
 proof fn order_is_ignored(step: Step, a: [Example], b: [Example]) {
