@@ -20,3 +20,22 @@
 5. A forwarded copy's score never reaches the fit.
 6. A message whose score is missing or isn't a number is reported, and never reaches the fit.
 7. No usable message is lost: each other Message-ID is counted, with its folder's label.
+
+## Other rules
+- A score is the header's whole value, such as `7`, `-0.25` or `1.5e-7`, with at most a comment in
+  parentheses after it. So `Yes, score=7.3` isn't a number. If the header is repeated, the top one
+  counts.
+- A score's digits past the 18th decimal place are dropped, and one with more than 19 digits before
+  the point is reported as too large.
+- Message-IDs are compared with their case, and without their angle brackets or comments.
+- A copy that's forwarded or has no usable score still makes a conflict.
+- A message is a forward if it has an attached message or .eml file (so bounces and digests are
+  too), or a Resent- header, or both a subject that starts with Fwd: or Fw: and "From:" in its text.
+  Tags such as [SPAM] before the subject are ignored.
+- SpamAssassin's report, which has the flagged mail attached, is a forward only if that mail is.
+- A message with over 10,000 parts, over 100 levels of them or a boundary too long for a line can't
+  be checked for a forward, so it's reported and left out. Other malformed mail is read leniently.
+- A message that's marked as deleted is counted in the summary and otherwise ignored. A mail
+  program's own folder-data message isn't counted or numbered.
+- The summary counts a message under the first of its rows that applies. Left out gives every reason.
+- Bands start at multiples of their width. A section with nothing in it isn't printed.
