@@ -29,9 +29,10 @@
   the point is reported as too large.
 - Message-IDs are compared with their case, and without their angle brackets or comments.
 - A copy that's forwarded or has no usable score still makes a conflict.
-- A message is a forward if it has an attached message or .eml file (so bounces and digests are
-  too), or a Resent- header, or both a subject that starts with Fwd: or Fw: and "From:" in its text.
-  Tags such as [SPAM] before the subject are ignored.
+- A message is a forward if it has an attached message (so bounces and digests are too), including
+  one in Outlook's format or a file named .eml, .emlx, .msg or .mbox.
+- So is one with a Resent- header, or both a subject that starts with Fwd: or Fw: and "From:" in its
+  text. Tags such as [SPAM] before the subject are ignored.
 - SpamAssassin's report, which has the flagged mail attached, is a forward only if that mail is.
 - A message with over 10,000 parts, over 100 levels of them or a boundary too long for a line can't
   be checked for a forward, so it's reported and left out. Other malformed mail is read leniently.

@@ -16,8 +16,17 @@ fn is_forwarded_attachment(attachment: mime.Part) -> Bool {
     return attachment.parts.any(original => is_forwarded(original))
   }
 
-  headers.content_type() is "message/rfc822" | "message/global"
-    or (headers.file_name() is some(name) and name.lower_ascii().ends_with(".eml"))
+  headers.content_type() is "message/rfc822" | "message/global" | "application/vnd.ms-outlook"
+      | "application/mbox"
+    or is_saved_mail(headers.param_lossy("content-disposition", "filename"))
+    or is_saved_mail(headers.param_lossy("content-type", "name"))
+}
+
+// Mail programs often send a saved message as application/octet-stream, so only its name tells.
+fn is_saved_mail(file_name: Text?) -> Bool {
+  name = file_name else return false
+  extension = name.cut_last('.').1 else return false
+  extension.trim().lower_ascii() is "eml" | "emlx" | "msg" | "mbox"
 }
 
 fn is_redirected(headers: mime.Headers) -> Bool {

@@ -15,6 +15,13 @@ test "a message with another attached is a forward, at any depth" {
     "Content-Type: message/global",
     "Content-Type: message/rfc822\nContent-Transfer-Encoding: base64",
     "Content-Type: application/octet-stream; name=\"Offer.EML\"",
+    "Content-Type: application/vnd.ms-outlook; name=\"offer.msg\"",
+    "Content-Type: application/vnd.ms-outlook",
+    "Content-Type: application/mbox",
+    "Content-Type: application/octet-stream\nContent-Disposition: attachment; filename=Offer.MSG",
+    "Content-Type: application/octet-stream; name=a.emlx\nContent-Disposition: inline; filename=ATT1",
+    "Content-Type: application/octet-stream; name=\"=?utf-8?q?offer=01.eml?=\"",
+    "Content-Type: text/plain; name=offers.mbox",
   )
 
   part = "{header}\n\n{original}"
@@ -29,7 +36,8 @@ test "a digest's parts are messages" {
 
 test "other attachments don't make a forward" {
   expect not is_forward(original)
-  expect not is_forward(carrying("Content-Type: application/pdf; name=a.pdf\n\n%PDF"))
+  name = each("a.pdf", "a.msg.pdf", "msg", "a.xmsg")
+  expect not is_forward(carrying("Content-Type: application/pdf; name={name}\n\n%PDF"))
   expect not is_forward(carrying("\nContent-Type: message/rfc822\n"))
 }
 
