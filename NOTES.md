@@ -31,8 +31,10 @@
 - A copy that's forwarded or has no usable score still makes a conflict.
 - A message is a forward if it has an attached message (so bounces and digests are too), including
   one in Outlook's format or a file named .eml, .emlx, .msg or .mbox.
-- So is one with a Resent- header, or both a subject that starts with Fwd: or Fw: and "From:" in its
-  text. Tags such as [SPAM] before the subject are ignored.
+- So is one with a Resent- or X-Forwarded-Message-Id header, or with both a forward's subject and
+  "From:" in its text. That's a subject such as `Fwd: x`, `Fw: x`, `[Fwd: x]`, `x (fwd)` or
+  `[ann@example.org: x]`. Tags before it, such as `[SPAM]`, `*** SPAM ***` or `EXT:`, are ignored.
+  The German, French, Spanish, Portuguese, Italian and Dutch for Fwd: and From: count too.
 - SpamAssassin's report, which has the flagged mail attached, is a forward only if that mail is.
 - A message with over 10,000 parts, over 100 levels of them or a boundary too long for a line can't
   be checked for a forward, so it's reported and left out. Other malformed mail is read leniently.

@@ -4,7 +4,7 @@ import extra/mime
 
 pub fn is_forwarded(message: mime.Part) -> Bool {
   message.attachments().any(part => is_forwarded_attachment(part))
-    or is_redirected(message.headers)
+    or has_forwarding_field(message.headers)
     or is_forwarded_inline(message)
 }
 
@@ -29,28 +29,61 @@ fn is_saved_mail(file_name: Text?) -> Bool {
   extension.trim().lower_ascii() is "eml" | "emlx" | "msg" | "mbox"
 }
 
-fn is_redirected(headers: mime.Headers) -> Bool {
-  headers.fields().any(field => field.name.lower_ascii().starts_with("resent-"))
+// Thunderbird adds X-Forwarded-Message-Id to a forward, whatever its subject has been changed to.
+fn has_forwarding_field(headers: mime.Headers) -> Bool {
+  headers.fields().any(field => {
+    name = field.name.lower_ascii()
+    name.starts_with("resent-") or name == "x-forwarded-message-id"
+  })
 }
+
+// These are in English, German, French, Spanish, Portuguese, Italian and Dutch.
+const forward_words: List<Text> = ["fwd", "fw", "wg", "tr", "rv", "enc", "i", "doorst"]
+const sender_labels: List<Text> = ["From:", "Von:", "De:", "De :", "De\u{a0}:", "Da:", "Van:"]
 
 // The subject isn't enough, since spam often puts "Fwd:" on a message of its own.
 fn is_forwarded_inline(message: mime.Part) -> Bool {
   subject = message.headers.get_text("subject") else return false
-  prefix = without_tags(subject).lower_ascii()
-  (prefix.starts_with("fwd:") or prefix.starts_with("fw:"))
-    and message.body_parts("text/plain").any(part => part.text_lossy().contains("From:"))
+  is_forward_subject(subject.lower_ascii()) and message.body_parts("text/plain").any(part => {
+    text = part.text_lossy()
+    sender_labels.any(label => text.contains(label))
+  })
 }
 
-// Filters and mailing lists put tags such as "[SPAM]" and "***SPAM***" before a subject.
-fn without_tags(subject: Str) -> Str {
+fn is_forward_subject(subject: Str) -> Bool {
   var rest = subject.trim()
-  loop {
-    if rest.starts_with("[") and rest.cut(']').1 is some(after) {
-      rest = after.trim()
-    } else if rest.starts_with("*") and rest.cut(' ').1 is some(after) {
-      rest = after.trim()
-    } else {
-      return rest
+  if rest.ends_with("(fwd)") { return true }  // This is Alpine's mark.
+  while not starts_with_forward_mark(rest) {
+    after = after_tag(rest) else return false
+    rest = after.trim_start().trim_prefix(":").trim_start()
+  }
+
+  true
+}
+
+// A mark is a word as in "fwd: offer", "tr : offer" and "[fwd: offer]", or the sender's address as
+// in Mutt's "[ann@example.org: offer]".
+fn starts_with_forward_mark(subject: Str) -> Bool {
+  inside = subject.trim_prefix("[")
+  (word, _) = inside.cut_in(word_end)
+  inside[word.size..].trim_start().starts_with(":")
+    and (forward_words.has(word) or (subject.starts_with("[") and word.has('@')))
+}
+
+const word_end = ascii_set(" :[]()*\{}")
+
+// Filters and mailing lists put tags such as "[SPAM]" and "*** SPAM ***" before a subject.
+fn after_tag(subject: Str) -> Str? {
+  match try subject.get(0) {
+    '[' => subject.cut(']').1
+    '{' => subject.cut('}').1
+    '(' => subject.cut(')').1
+    '*' => {
+      stars = subject[..subject.skip(0, "*")]
+      subject[stars.size..].cut_text(stars).1 else subject.cut(' ').1
     }
+    else => subject.strip_prefix("spam:")
+      else subject.strip_prefix("external:")
+      else subject.strip_prefix("ext:")
   }
 }

@@ -1,4 +1,8 @@
-fn is_forward(text: Str) -> Bool { is_forwarded(mime.parse(text, mime.Limits {}).0) }
+import system
+
+fn is_forward(text: Str) -> Bool {
+  is_forwarded(mime.parse(text, mime.Limits { max_header_bytes: system.no_limit }).0)
+}
 
 const original = "From: a@x\nMessage-ID: <a@x>\n\nBuy now\n"
 
@@ -54,9 +58,77 @@ test "a redirected message is a forward" {
   expect is_forward("{each("Resent-From: b@x", "RESENT-Message-ID: <b@x>")}\n{original}")
 }
 
+test "Thunderbird's forward is known by its header, whatever its subject" {
+  expect is_forward("X-Forwarded-Message-Id: <a@x>\nSubject: Look\n\nBuy now\n")
+}
+
 test "an inline forward needs both the subject and a quoted sender" {
-  subject = each("Fwd: Offer", "FW: Offer", "[SPAM] [list] fwd:Offer", "***SPAM*** Fw: Offer")
+  subject = each(
+    "Fwd: Offer",
+    "FW: Offer",
+    "[SPAM] [list] fwd:Offer",
+    "***SPAM*** Fw: Offer",
+    "[Fwd: offer]",
+    "[ann@example.org: Offer]",
+    "=?utf-8?b?RndkOiBPZmZlcg==?=",
+  )
+
   expect is_forward("Subject: {subject}\n\n--- Forwarded message ---\n{original}")
   expect not is_forward("Subject: {subject}\nFrom: a@x\n\nBuy now\n")
   expect not is_forward("Subject: Re: {subject}\n\n--- Original message ---\n{original}")
+}
+
+test "tags before a subject neither hide a forward nor make one" {
+  tags = [
+    "",
+    "[SPAM] ",
+    "[[list]",
+    "[EXTERNAL]: ",
+    "[score: 7] ",
+    `{Spam?} `,
+    "(spam) ",
+    "***SPAM***",
+    "*** JUNK MAIL *** ",
+    "SPAM: ",
+    "External: ",
+    "EXT:",
+  ]
+
+  before = each(tags) + each(tags)
+  for subject in ["Fwd: Offer", "[Fwd: Offer]", "Offer (fwd)"] {
+    expect is_forward("Subject: {before}{subject}\n\n{original}")
+  }
+
+  for subject in ["", "Offer", "Re: Fwd: Offer", "Fwd", "Fwds: Offer", "Part I: Offer", "a@x: Hi"] {
+    expect not is_forward("Subject: {before}{subject}\n\n{original}")
+  }
+}
+
+test "a tag needn't be closed by a star" {
+  expect is_forward("Subject: {each("*", "**SPAM")} Fwd: Offer\n\n{original}")
+}
+
+test "an inline forward may be in another language" {
+  (mark, sender) = each(
+    ("WG:", "Von:"),
+    ("Fwd:", "Von:"),
+    ("TR :", "De :"),
+    ("TR:", "De\u{a0}:"),
+    ("RV:", "De:"),
+    ("ENC:", "De:"),
+    ("I:", "Da:"),
+    ("Doorst:", "Van:"),
+  )
+
+  expect is_forward("Subject: {mark} Offer\n\n{sender} a@x\n")
+  expect not is_forward("Subject: {mark} Offer\n\nBuy now\n")
+}
+
+test "a quoted sender is found in HTML and in encoded text" {
+  expect is_forward("Subject: Fwd: Offer\nContent-Type: text/html\n\n<b>From:</b> a@x\n")
+  expect is_forward("Subject: Fwd: Offer\nContent-Transfer-Encoding: base64\n\nRnJvbTogYUB4\n")
+}
+
+test "a subject of half a million tags is read in one pass" {
+  expect is_forward("Subject: {each("[]", "()", "*a* ").repeat(500_000)}Fwd: Offer\n\n{original}")
 }
