@@ -30,14 +30,15 @@
 - Message-IDs are compared with their case, and without their angle brackets or comments.
 - A copy that's forwarded or has no usable score still makes a conflict.
 - A message is a forward if it has an attached message (so bounces and digests are too), including
-  one in Outlook's format or a file named .eml, .emlx, .msg or .mbox.
+  one in Outlook's formats or a file named .eml, .emlx, .msg or .mbox.
 - So is one with a Resent- or X-Forwarded-Message-Id header, or with both a forward's subject and
   "From:" in its text. That's a subject such as `Fwd: x`, `Fw: x`, `[Fwd: x]`, `x (fwd)` or
   `[ann@example.org: x]`. Tags before it, such as `[SPAM]`, `*** SPAM ***` or `EXT:`, are ignored.
   The German, French, Spanish, Portuguese, Italian and Dutch for Fwd: and From: count too.
 - SpamAssassin's report, which has the flagged mail attached, is a forward only if that mail is.
 - A message with over 10,000 parts, over 100 levels of them or a boundary too long for a line can't
-  be checked for a forward, so it's reported and left out. Other malformed mail is read leniently.
+  be checked for a forward, so it's reported and left out. So is one inside more than 4 SpamAssassin
+  reports that encode it or hold it as text. Other malformed mail is read leniently.
 - A message that's marked as deleted is counted in the summary and otherwise ignored. A mail
   program's own folder-data message isn't counted or numbered.
 - The summary counts a message under the first of its rows that applies. Left out gives every reason.

@@ -1,26 +1,62 @@
 // Recognizes forwarded copies. The filter scored such a message when it was passed on, or on the
 // original's way to someone else, so its score doesn't belong with the label.
+import system
 import extra/mime
 
+// Returns the message, and whether all its parts were read. Spam is often malformed, so what can be
+// read of a malformed message is used.
+pub fn parse(bytes: [u8]) -> (mime.Part, Bool) {
+  (message, problems) = mime.parse(bytes, mime.Limits { max_header_bytes: system.no_limit })
+  (message, not problems.any(problem => problem is :too_deep | :too_many_parts | :header_too_long))
+}
+
+// Fails with TooDeep if SpamAssassin has wrapped a message that can't be read in full.
 pub fn is_forwarded(message: mime.Part) -> Bool {
   message.attachments().any(part => is_forwarded_attachment(part))
+    or message.parts.any(part => is_flagged_text(part.headers) and unwraps_to_forward(part))
     or has_forwarding_field(message.headers)
     or is_forwarded_inline(message)
 }
 
+// SpamAssassin attaches the mail that it flags to its own report. That's still one delivery, and
+// leaving it out would lose most of the high scores.
+fn is_flagged_mail(headers: mime.Headers) -> Bool {
+  headers.param_lossy("content-type", "x-spam-type") == "original"
+}
+
+// With `report_safe 2`, the flagged mail is plain text, and so isn't among the attachments.
+fn is_flagged_text(headers: mime.Headers) -> Bool {
+  is_flagged_mail(headers) and headers.content_type() == "text/plain"
+}
+
+// This is for flagged mail that's encoded or is sent as text, whose parts haven't been read yet.
+fn unwraps_to_forward(flagged: mime.Part) -> Bool {
+  max_depth 4  // Each level holds a copy of the mail.
+
+  bytes = flagged.decoded_body_lossy()
+  (original, is_whole) = parse(bytes)
+  if not is_whole { fail TooDeep {} }
+  is_forwarded(original)
+}
+
 fn is_forwarded_attachment(attachment: mime.Part) -> Bool {
-  // SpamAssassin attaches the mail that it flags to its own report. That's still one delivery, and
-  // leaving it out would lose most of the high scores. mime.Limits bounds this recursion.
   headers = attachment.headers
-  if headers.param_lossy("content-type", "x-spam-type") == "original" {
-    return attachment.parts.any(original => is_forwarded(original))
+  if is_flagged_mail(headers) {
+    if headers.transfer_encoding() != :identity { return unwraps_to_forward(attachment) }
+    return attachment.parts.any(original => is_forwarded(original))  // mime.Limits bounds this.
   }
 
   headers.content_type() is "message/rfc822" | "message/global" | "application/vnd.ms-outlook"
       | "application/mbox"
     or is_saved_mail(headers.param_lossy("content-disposition", "filename"))
     or is_saved_mail(headers.param_lossy("content-type", "name"))
+    or (headers.content_type() is "application/ms-tnef" | "application/vnd.ms-tnef"
+      and attachment.decoded_body_lossy().contains(tnef_message_mark))
 }
+
+// Outlook packs a rich-text message's attachments into winmail.dat, where each one that's a message
+// starts with this ID, IID_IMessage (MS-OXTNEF).
+const tnef_message_mark: [u8; 16] = [7, 3, 2, 0, 0, 0, 0, 0, 0xc0, 0, 0, 0, 0, 0, 0, 0x46]
 
 // Mail programs often send a saved message as application/octet-stream, so only its name tells.
 fn is_saved_mail(file_name: Text?) -> Bool {

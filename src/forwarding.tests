@@ -1,8 +1,6 @@
-import system
+import codec
 
-fn is_forward(text: Str) -> Bool {
-  is_forwarded(mime.parse(text, mime.Limits { max_header_bytes: system.no_limit }).0)
-}
+fn is_forward(text: Str) -> Bool { is_forwarded(parse(text).0) }
 
 const original = "From: a@x\nMessage-ID: <a@x>\n\nBuy now\n"
 
@@ -52,6 +50,28 @@ test "SpamAssassin's report is a forward only if the mail inside it is" {
   expect is_forward(
     carrying(report_header + carrying("Content-Type: message/rfc822\n\n{original}", "c"))
   )
+}
+
+const base64_header = "Content-Transfer-Encoding: base64\n"
+
+test "the mail inside a report is read even if it's encoded, or is sent as text" {
+  (flagged, expected) =
+    each(("{original}", false), (carrying("Content-Type: message/rfc822\n\n{original}", "c"), true))
+
+  as_text = "Content-Type: text/plain; x-spam-type=original\nContent-Disposition: "
+  part = each(
+    "{as_text}inline\n\n{flagged}",
+    "{as_text}attachment\n\n{flagged}",
+    base64_header + report_header + codec.base64(flagged),
+  )
+
+  expect is_forward(carrying(part)) == expected
+}
+
+test "winmail.dat makes a forward only if there's a message in it" {
+  header = "Content-Type: application/ms-tnef; name=winmail.dat\n{base64_header}\n"
+  expect not is_forward(carrying(header + "eJ8+IgEA"))
+  expect is_forward(carrying(header + "eJ8+IgEABwMCAAAAAADAAAAAAAAARnifPiI="))
 }
 
 test "a redirected message is a forward" {

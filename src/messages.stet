@@ -1,5 +1,4 @@
 // What the calibration needs to know about one message, read from its bytes.
-import system
 import extra/mime
 import ./forwarding
 import ./scores { Score }
@@ -11,15 +10,14 @@ pub type Reading = scored(Score) | missing | not_a_number(Text) | too_large(Text
 pub data Facts { id: Text?, score: Reading, is_forwarded: Bool }
 
 pub fn inspect(bytes: [u8], score_header: Str) -> Facts {
-  // Spam is often malformed, so what can be read of a malformed message is used.
-  (message, problems) = mime.parse(bytes, mime.Limits { max_header_bytes: system.no_limit })
-  is_partly_read =
-    problems.any(problem => problem is :too_deep | :too_many_parts | :header_too_long)
-  Facts {
-    id: message_id(message.headers),
-    score: if is_partly_read { :unchecked } else { read_score(message.headers, score_header) },
-    is_forwarded: forwarding.is_forwarded(message),
+  (message, is_whole) = forwarding.parse(bytes)
+  id = message_id(message.headers)
+  is_forwarded = forwarding.is_forwarded(message) catch TooDeep(_) {
+    return Facts { id, score: :unchecked, is_forwarded: false }
   }
+
+  score = if is_whole { read_score(message.headers, score_header) } else { Reading.unchecked }
+  Facts { id, score, is_forwarded }
 }
 
 // Returns the ID without its angle brackets, which some senders leave out.

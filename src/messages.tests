@@ -45,6 +45,24 @@ test "a score is found at the end of a header of several megabytes" {
   expect facts("To: {"a@x,\n ".repeat(400_000)}b@x\nX-Spam-Score: 1\n\n").score == scored("1")
 }
 
+// Returns SpamAssassin's reports within reports, each of which has the next one as text.
+fn wrapped(mail: Str, levels: Size) -> Text {
+  var text = "X-Spam-Score: 7\n"
+  for level in 0..levels {
+    text.add("Content-Type: multipart/mixed; boundary={level}\n\n--{level}\n")
+    text.add("Content-Type: text/plain; x-spam-type=original\n\n")
+  }
+
+  text + mail
+}
+
+test "a score isn't used if the mail inside a report can't be read in full" {
+  expect facts(wrapped("To: a@x\n\n", 4)).score == scored("7")
+  expect facts(wrapped("To: a@x\n\n", 5)).score == :unchecked
+  many_parts = "Content-Type: multipart/mixed; boundary=b\n\n" + "--b\n\n".repeat(10_001)
+  expect facts(wrapped(many_parts, 1)).score == :unchecked
+}
+
 const sample = """
   Message-ID: <a@x>
   X-Spam-Score: -7.3e1 (--)
