@@ -2,6 +2,8 @@
 // by pooling adjacent violators. It only counts, so nothing is rounded.
 import ./scores { Score }
 
+part proofs/fitting
+
 pub data Example { score: Score, is_spam: Bool }
 
 // The examples that score from `low` to `high`. Their fitted probability is `spam / size`.
@@ -44,11 +46,27 @@ spec fn describes(step: Step, examples: [Example]) -> Bool {
       == examples.count(example => step.low <= example.score <= step.high and example.is_spam)
 }
 
+// Wherever the step is cut, the examples up to the cut have at least the step's share of spam, so
+// two steps in its place wouldn't rise.
+spec fn cannot_be_split(step: Step, examples: [Example]) -> Bool {
+  every cut: Score {
+    if cut <= step.high { surplus(step, examples, cut) >= 0 }
+  }
+}
+
+// How much more spam the step's examples up to `cut` have than it predicts, times its size.
+spec fn surplus(step: Step, examples: [Example], cut: Score) -> Int {
+  examples.count(example => step.low <= example.score <= cut and example.is_spam) * step.size
+    - examples.count(example => step.low <= example.score <= cut) * step.spam
+}
+
 // Returns the steps in rising order.
 pub fn fit(examples: [Example]) -> List<Step> {
   claim never panics  // So Step's rule, which keeps a probability from 0 to 1, is never broken.
   claim rises(result)
-  claim every step in result { describes(step, examples) }
+  claim every step in result {
+    describes(step, examples) and cannot_be_split(step, examples)
+  }
 
   // A step's probability times its size is its `spam`, so these two say that the weighted mean of
   // the probabilities is the examples' spam fraction.
@@ -58,6 +76,7 @@ pub fn fit(examples: [Example]) -> List<Step> {
   // Among equal scores spam has to come first. Otherwise a wanted message could be pooled with the
   // steps below it before the spam that lifts its score clear of them has been seen.
   sorted = examples.sorted_by(example => (example.score, not example.is_spam))
+  prove is_in_order(sorted)
   var steps = List<Step>()
   for at, example in sorted {
     invariant rises(steps) and divides(steps, sorted[..at])
@@ -66,6 +85,7 @@ pub fn fit(examples: [Example]) -> List<Step> {
     invariant every step in steps { at > 0 and step.high <= sorted[at - 1].score }
 
     var top = Step.of(example)
+    proof one_example_pools(top, sorted[at..at + 1])
     while steps.last() is some(previous) and not previous.is_below(top) {
       invariant top.high == example.score and top.size <= at + 1
       invariant rises(steps) and divides(steps, sorted[..at + 1 - top.size])
@@ -75,6 +95,9 @@ pub fn fit(examples: [Example]) -> List<Step> {
       invariant steps.sum(step => step.spam) + top.spam
         == sorted[..at + 1].count(each => each.is_spam)
 
+      spec middle = at + 1 - top.size
+      prove pools(previous, sorted[middle - previous.size..middle])
+      proof violators_pool(previous, top, sorted, middle)
       top = previous.pooled_with(top)
       _ = steps.pop()
     }
@@ -83,54 +106,11 @@ pub fn fit(examples: [Example]) -> List<Step> {
   }
 
   proof rising_runs_are_ranges(steps, sorted)
-  prove every step in steps { describes(step, examples) } by {
+  prove every step in steps {
+    describes(step, examples) and cannot_be_split(step, examples)
+  } by {
     order_is_ignored(step, sorted, examples)
   }
 
   steps
-}
-
-// The rest of this file is the proof that each step describes its range of scores.
-
-// The step was made from exactly these examples.
-spec fn pools(step: Step, run: [Example]) -> Bool {
-  step.size == run.size
-    and step.spam == run.count(example => example.is_spam)
-    and every example in run { step.low <= example.score <= step.high }
-}
-
-// The steps were made from consecutive runs of the examples, which leave none out.
-spec fn divides(steps: [Step], examples: [Example]) -> Bool {
-  last = steps.last() else return examples.size == 0
-  start = examples.size - last.size
-  start >= 0
-    and pools(last, examples[start..])
-    and divides(steps[..steps.size - 1], examples[..start])
-}
-
-proof fn rising_runs_are_ranges(steps: [Step], examples: [Example]) {
-  require rises(steps), divides(steps, examples)
-  claim every step in steps { describes(step, examples) }
-  claim every example in examples {
-    steps.size > 0 and example.score <= steps[steps.size - 1].high
-  }
-
-  if steps.last() is some(last) {
-    start = examples.size - last.size
-    earlier = steps[..steps.size - 1]
-    rising_runs_are_ranges(earlier, examples[..start])
-    prove examples == examples[..start] + examples[start..]
-
-    run_is_described(last, examples[start..])
-  }
-}
-
-proof fn run_is_described(step: Step, run: [Example]) {
-  require pools(step, run)
-  claim describes(step, run)
-}
-
-proof fn order_is_ignored(step: Step, a: [Example], b: [Example]) {
-  require describes(step, a), is_permutation(a, b)
-  claim describes(step, b)
 }
