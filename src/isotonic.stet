@@ -2,7 +2,7 @@
 // by pooling adjacent violators. It only counts, so nothing is rounded.
 import ./scores { Score }
 
-part proofs/fitting
+part proofs/fitting, proofs/least_squares
 
 pub data Example { score: Score, is_spam: Bool }
 
@@ -113,4 +113,33 @@ pub fn fit(examples: [Example]) -> List<Step> {
   }
 
   steps
+}
+
+// The squared error, times `scale` squared, of giving each of the step's examples the probability
+// `guess(score) / scale`.
+spec fn squared_error(step: Step, examples: [Example], guess: fn(Score) -> Int, scale: Int) -> Int {
+  examples.sum(example => {
+    miss = scale * Int(example.is_spam) - guess(example.score)
+    if step.low <= example.score <= step.high { miss * miss } else { 0 }
+  })
+}
+
+// No rival that rises with the score does better on the examples of any step, and so none does
+// better on all of them. The two errors have different scales, so they're cross-multiplied.
+pub proof fn fit_has_least_squared_error(examples: [Example], rival: fn(Score) -> Int, scale: Int) {
+  require never_falls(rival), scale > 0
+  claim every step in fit(examples) {
+    squared_error(step, examples, _ => step.spam, step.size) * (scale * scale)
+      <= squared_error(step, examples, rival, scale) * (step.size * step.size)
+  } by {
+    step_is_best(step, examples, rival, scale)
+  }
+}
+
+spec fn never_falls(guess: fn(Score) -> Int) -> Bool {
+  every a: Score {
+    every b: Score {
+      if a <= b { guess(a) <= guess(b) }
+    }
+  }
 }
