@@ -7,6 +7,7 @@ pub type Width = Score where it > 0, "has to be above 0"
 // The examples that score at least `low` and below `high`. `mean_fitted` is the mean of the
 // probabilities that the fit gives them.
 pub data Band { low: Score, high: Score, size: Size, spam: Size, mean_fitted: F64 }
+  where size >= 1, spam <= size
 
 // Returns the bands that have examples, in rising order. `steps` is the fit of those examples.
 pub fn measure(examples: [Example], steps: [Step], width: Width) -> List<Band> {

@@ -31,7 +31,7 @@ fn Step.pooled_with(self, next: Step) -> Step {
 }
 
 // Both the scores and the probability rise from each step to every later one.
-spec fn rises(steps: [Step]) -> Bool {
+pub spec fn rises(steps: [Step]) -> Bool {
   every j in 0..steps.size {
     every i in 0..j {
       steps[i].high < steps[j].low and steps[i].spam * steps[j].size < steps[j].spam * steps[i].size

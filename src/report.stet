@@ -1,15 +1,17 @@
 // Lays out the results as text.
-import decimal
 import printf
 import unicode
 import ./bands { Band }
 import ./folders { Mail }
 import ./isotonic { Step }
 import ./messages { Facts }
+import ./probabilities { shows, shows_no_fall }
 import ./selection { Message, Selection }
 
 // Sections with nothing in them are left out.
 pub fn render(mail: Mail, chosen: Selection, steps: [Step], measured: [Band]) -> Text {
+  proved require isotonic.rises(steps)
+
   var sections: List<Text> = [summary(mail, chosen)]
   if not steps.is_empty() { sections.push(calibration(steps)) }
   if not measured.is_empty() { sections.push(reliability(measured)) }
@@ -19,11 +21,6 @@ pub fn render(mail: Mail, chosen: Selection, steps: [Step], measured: [Band]) ->
   }
 
   sections.join("\n")
-}
-
-// Returns the fraction to four places. Rounding keeps the order of any two fractions.
-fn fraction(part: Size, whole: Size) -> Text {
-  decimal.text(part.mul_div(10_000, whole, :half_up) else panic("a fraction is of something"), 4)
 }
 
 fn section(title: Str, rows: [List<Text>], alignments: [unicode.Align]) -> Text {
@@ -75,23 +72,54 @@ fn summary(mail: Mail, chosen: Selection) -> Text {
   rows.push(["  repeated Message-ID", "{usable - used}"])
   rows.push(["  used as spam", "{spam}"])
   rows.push(["  used as wanted", "{used - spam}"])
-  if used > 0 { rows.push(["spam fraction", fraction(spam, used)]) }
+  if used > 0 { rows.push(["spam fraction", probabilities.text(spam, used)]) }
   section("Summary", rows, [:left, :right])
 }
 
 fn calibration(steps: [Step]) -> Text {
+  proved require isotonic.rises(steps)
+
   var rows: List<List<Text>> = [["from", "to", "examples", "spam", "probability"]]
+  rows.append(calibration_rows(steps))
+  section("Calibration", rows, [unicode.Align.right; 5])
+}
+
+fn calibration_rows(steps: [Step]) -> List<List<Text>> {
+  proved require isotonic.rises(steps)
+  claim result.size == steps.size
+  claim every at, step in steps { is_row_of(result[at], step) }
+  claim every j in 0..steps.size {
+    every i in 0..j { shows_no_fall(result[i][4], result[j][4]) }
+  } by {
+    probabilities.printing_keeps_order(
+      result[i][4],
+      steps[i].spam,
+      steps[i].size,
+      result[j][4],
+      steps[j].spam,
+      steps[j].size,
+    )
+  }
+
+  var rows = List<List<Text>>()
   for step in steps {
     rows.push([
       "{step.low}",
       "{step.high}",
       "{step.size}",
       "{step.spam}",
-      fraction(step.spam, step.size),
+      probabilities.text(step.spam, step.size),
     ])
   }
 
-  section("Calibration", rows, [unicode.Align.right; 5])
+  rows
+}
+
+spec fn is_row_of(row: List<Text>, step: Step) -> Bool {
+  row.size == 5
+    and parsed_int(row[2]) == step.size
+    and parsed_int(row[3]) == step.spam
+    and shows(row[4], step.spam, step.size)
 }
 
 fn reliability(measured: [Band]) -> Text {
@@ -106,7 +134,7 @@ fn reliability(measured: [Band]) -> Text {
       "{band.size}",
       "{band.spam}",
       band.mean_fitted.to_fixed(4),
-      fraction(band.spam, band.size),
+      probabilities.text(band.spam, band.size),
       "{low.to_fixed(4)} to {high.to_fixed(4)}",
     ])
   }
