@@ -1,12 +1,13 @@
 // How well the fit is supported in each band of scores.
 import ./isotonic { Example, Step }
+import ./probabilities { Probability }
 import ./scores { Score }
 
 pub type Width = Score where it > 0, "has to be above 0"
 
 // The examples that score at least `low` and below `high`. `mean_fitted` is the mean of the
 // probabilities that the fit gives them.
-pub data Band { low: Score, high: Score, size: Size, spam: Size, mean_fitted: F64 }
+pub data Band { low: Score, high: Score, size: Size, spam: Size, mean_fitted: Probability }
   where size >= 1, spam <= size
 
 // Returns the bands that have examples, in rising order. `steps` is the fit of those examples.
@@ -20,7 +21,7 @@ pub fn measure(examples: [Example], steps: [Step], width: Width) -> List<Band> {
       high: low + width,
       size: members.size,
       spam: members.count(example => example.is_spam),
-      mean_fitted: total_fitted / F64(members.size),
+      mean_fitted: probabilities.nearest(total_fitted, fitted_scale * members.size),
     }
   })
 }
@@ -29,9 +30,14 @@ fn band_start(score: Score, width: Width) -> Score {
   score - Score(i128(score).floor_mod(i128(width)))
 }
 
-fn fitted_probability(steps: [Step], score: Score) -> F64 {
+// Probabilities are added up as whole numbers on this scale. A sum of floats drifts with the number
+// of its terms, so bands within one step could be printed with different probabilities.
+const fitted_scale: i128 = 1_000_000_000_000_000
+
+// This rounds up, so that a mean that's exactly half way between two printed values goes up too.
+fn fitted_probability(steps: [Step], score: Score) -> i128 {
   step = steps[steps.partition_point(each => each.high < score)]
-  F64(step.spam) / F64(step.size)
+  (fitted_scale * step.spam + step.size - 1) / step.size
 }
 
 const z = 1.959963984540054  // 95% of a normal distribution is within this many deviations.

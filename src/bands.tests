@@ -1,3 +1,5 @@
+import ./probabilities { FourPlaces }
+
 fn bands_of(scored: [(Str, Bool)], width: Str) -> List<Band> {
   examples = scored.map(((score, is_spam)) => Example { score: scores.parse(score), is_spam })
   measure(examples, isotonic.fit(examples), scores.parse(width))
@@ -16,6 +18,61 @@ test "a band's observed rate can differ from its fitted one" {
   found = bands_of([("1", false), ("1.5", true), ("2", false), ("3", true)], "1")
   expect found.map(band => (band.spam, band.size, band.mean_fitted))
     == [(1, 2, 0.25), (0, 1, 0.5), (1, 1, 1.0)]
+}
+
+// One in 160 is 0.00625, which is half way between two printed values.
+test "bands within one step all have that step's probability" {
+  var scored: List<(Str, Bool)> = [("0", true)]
+  for (score, size) in [("1", 6), ("2", 13), ("3", 40), ("4", 100)] {
+    scored.grow_by(size, (score, false))
+  }
+
+  expect bands_of(scored, "1").map(band => band.mean_fitted.text()) == ["0.0063"; 5]
+}
+
+test "a band of whole steps has the same fitted rate as its observed one" {
+  var scored = List.filled(29, ("1"[..], false))
+  scored.extend([("2", true), ("2", false), ("2", false)])
+  expect bands_of(scored, "10").map(band => band.mean_fitted.text()) == [probabilities.text(1, 32)]
+}
+
+type SmallScore = Int where -9 <= it <= 9
+type SmallWidth = Int where 1 <= it <= 10
+
+test "each example is in exactly one band, which has the right counts and mean" (
+  drawn: List<(SmallScore, Bool)>,
+  width: SmallWidth,
+) {
+  examples = drawn.map(((score, is_spam)) => Example { score: Score(score), is_spam })
+  steps = isotonic.fit(examples)
+  var expected = List<Band>()
+  for multiple in -9..=9 {
+    (low, high) = (Score(multiple * width), Score((multiple + 1) * width))
+    members = examples.filter(example => low <= example.score < high)
+    if members.is_empty() { continue }
+
+    // The members' probabilities add up to exactly `total / scale`.
+    var total = 0, scale = 1
+    for step in steps {
+      covered = members.count(example => step.covers(example.score))
+      sum = total * step.size + scale * covered * step.spam
+      common = sum.gcd(scale * step.size)
+      total = sum / common
+      scale = scale * step.size / common
+    }
+
+    expected.push(Band {
+      low,
+      high,
+      size: members.size,
+      spam: members.count(example => example.is_spam),
+      mean_fitted: FourPlaces.from_ratio(total, scale * members.size, :half_up)
+        else panic("a mean of probabilities is one too"),
+    })
+  }
+
+  expect measure(examples, steps, Score(width)) == expected
+  expect expected.sum(band => band.size) == examples.size
 }
 
 test "the largest scores fit in the widest bands" {

@@ -1,6 +1,6 @@
 // A probability as it's printed, to four places.
 
-type FourPlaces = Decimal(4)
+pub type FourPlaces = Decimal(4)
 pub type Probability = FourPlaces where 0 <= it <= 1
 
 // The probability is the nearest one to `part / whole`, or the higher of two that are as near.

@@ -133,7 +133,7 @@ fn reliability(measured: [Band]) -> Text {
       "{band.high}",
       "{band.size}",
       "{band.spam}",
-      band.mean_fitted.to_fixed(4),
+      band.mean_fitted.text(),
       probabilities.text(band.spam, band.size),
       "{low.to_fixed(4)} to {high.to_fixed(4)}",
     ])
