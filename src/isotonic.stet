@@ -60,10 +60,16 @@ spec fn surplus(step: Step, examples: [Example], cut: Score) -> Int {
     - examples.count(example => step.low <= example.score <= cut) * step.spam
 }
 
+pub spec fn covers_all(steps: [Step], examples: [Example]) -> Bool {
+  every example in examples {
+    any step in steps { step.low <= example.score <= step.high }
+  }
+}
+
 // Returns the steps in rising order.
 pub fn fit(examples: [Example]) -> List<Step> {
   claim never panics  // So Step's rule, which keeps a probability from 0 to 1, is never broken.
-  claim rises(result)
+  claim rises(result) and covers_all(result, examples)
   claim every step in result {
     describes(step, examples) and cannot_be_split(step, examples)
   }

@@ -121,6 +121,7 @@ proof fn rising_runs_are_ranges(steps: [Step], examples: [Example]) {
   require rises(steps), divides(steps, examples), is_in_order(examples)
   claim every step in steps { describes(step, examples) }
   claim every step in steps { cannot_be_split(step, examples) }
+  claim covers_all(steps, examples)
   claim every example in examples {
     steps.size > 0 and example.score <= steps[steps.size - 1].high
   }
