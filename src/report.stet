@@ -5,12 +5,12 @@ import ./bands { Band }
 import ./folders { Mail }
 import ./isotonic { Step }
 import ./messages { Facts }
-import ./probabilities { shows, shows_no_fall }
+import ./probabilities { FourPlaces, shows, shows_no_fall }
 import ./selection { Message, Selection }
 
 // Sections with nothing in them are left out.
 pub fn render(mail: Mail, chosen: Selection, steps: [Step], measured: [Band]) -> Text {
-  proved require isotonic.rises(steps)
+  proved require isotonic.rises(steps), bands.rises(measured)
 
   var sections: List<Text> = [summary(mail, chosen)]
   if not steps.is_empty() { sections.push(calibration(steps)) }
@@ -87,7 +87,7 @@ fn calibration(steps: [Step]) -> Text {
 fn calibration_rows(steps: [Step]) -> List<List<Text>> {
   proved require isotonic.rises(steps)
   claim result.size == steps.size
-  claim every at, step in steps { is_row_of(result[at], step) }
+  claim every at, step in steps { shows_step(result[at], step) }
   claim every j in 0..steps.size {
     every i in 0..j { shows_no_fall(result[i][4], result[j][4]) }
   } by {
@@ -115,7 +115,7 @@ fn calibration_rows(steps: [Step]) -> List<List<Text>> {
   rows
 }
 
-spec fn is_row_of(row: List<Text>, step: Step) -> Bool {
+spec fn shows_step(row: List<Text>, step: Step) -> Bool {
   row.size == 5
     and parsed_int(row[2]) == step.size
     and parsed_int(row[3]) == step.spam
@@ -123,9 +123,24 @@ spec fn is_row_of(row: List<Text>, step: Step) -> Bool {
 }
 
 fn reliability(measured: [Band]) -> Text {
+  proved require bands.rises(measured)
+
   var rows: List<List<Text>> = [
     ["from", "below", "examples", "spam", "fitted", "observed", "95% interval"],
   ]
+  rows.append(reliability_rows(measured))
+  section("Reliability", rows, [unicode.Align.right; 7])
+}
+
+fn reliability_rows(measured: [Band]) -> List<List<Text>> {
+  proved require bands.rises(measured)
+  claim result.size == measured.size
+  claim every at, band in measured { shows_band(result[at], band) }
+  claim every j in 0..measured.size {
+    every i in 0..j { shows_no_fall(result[i][4], result[j][4]) }
+  }
+
+  var rows = List<List<Text>>()
   for band in measured {
     (low, high) = band.interval()
     rows.push([
@@ -139,7 +154,15 @@ fn reliability(measured: [Band]) -> Text {
     ])
   }
 
-  section("Reliability", rows, [unicode.Align.right; 7])
+  rows
+}
+
+spec fn shows_band(row: List<Text>, band: Band) -> Bool {
+  row.size == 7
+    and parsed_int(row[2]) == band.size
+    and parsed_int(row[3]) == band.spam
+    and FourPlaces.read(row[4]) == band.mean_fitted
+    and shows(row[5], band.spam, band.size)
 }
 
 // Lists every copy of each conflicted Message-ID, so that the wrong one can be found and moved.
