@@ -6,18 +6,19 @@ import ./folders { Mail }
 import ./isotonic { Step }
 import ./messages { Facts }
 import ./probabilities { FourPlaces, shows, shows_no_fall }
-import ./selection { Message, Selection }
+import ./selection { Flaw, Message, Outcome, Selection }
 
 // Sections with nothing in them are left out.
 pub fn render(mail: Mail, chosen: Selection, steps: [Step], measured: [Band]) -> Text {
   proved require isotonic.rises(steps), bands.rises(measured)
+  proved require selection.accounts_for(chosen, mail.messages)
 
   var sections: List<Text> = [summary(mail, chosen)]
   if not steps.is_empty() { sections.push(calibration(steps)) }
   if not measured.is_empty() { sections.push(reliability(measured)) }
   if not chosen.conflicts.is_empty() { sections.push(conflicts(mail.messages, chosen.conflicts)) }
-  if mail.messages.any(message => not flaws_of(message.facts).is_empty()) {
-    sections.push(left_out(mail.messages))
+  if chosen.outcomes.any(outcome => outcome is :flawed(_)) {
+    sections.push(left_out(mail.messages, chosen))
   }
 
   sections.join("\n")
@@ -27,53 +28,50 @@ fn section(title: Str, rows: [List<Text>], alignments: [unicode.Align]) -> Text 
   "{title}\n{unicode.format_table(rows, alignments)}"
 }
 
-// Why a message can't be an example, whatever else is in the folders.
-table Flaw  | title: Str {
-  forwarded | "forwarded copy"
-  no_score  | "no score"
-  bad_score | "unusable score"
-  no_id     | "no Message-ID"
-}
-
-fn flaws_of(facts: Facts) -> List<Flaw> {
-  var flaws = List<Flaw>()
-  if facts.is_forwarded { flaws.push(:forwarded) }
-  match facts.score {
-    :scored(_) => {}
-    :missing => flaws.push(:no_score)
-    :not_a_number(_) | :too_large(_) | :unchecked => flaws.push(:bad_score)
-  }
-
-  if facts.id is none { flaws.push(:no_id) }
-  flaws
-}
-
-// Each message is in just one of the rows below the total, so they add up to it.
 fn summary(mail: Mail, chosen: Selection) -> Text {
-  var flawed = [0; 4], conflicted = 0, usable = 0
-  for message in mail.messages {
-    if flaws_of(message.facts).first() is some(flaw) {
-      flawed[Int(flaw)] += 1
-    } else if message.facts.id is some(id) and chosen.conflicts.has(id) {
-      conflicted += 1
-    } else {
-      usable += 1
-    }
-  }
+  proved require selection.accounts_for(chosen, mail.messages)
 
   used = chosen.examples.size
   spam = chosen.examples.values().count(example => example.is_spam)
-  var rows: List<List<Text>> = [
-    ["messages read", "{mail.messages.size + mail.deleted}"],
-    ["  marked as deleted", "{mail.deleted}"],
-  ]
-  for flaw in Flaw.all { rows.push(["  {flaw.title}", "{flawed[Int(flaw)]}"]) }
-  rows.push(["  conflicted", "{conflicted}"])
-  rows.push(["  repeated Message-ID", "{usable - used}"])
-  rows.push(["  used as spam", "{spam}"])
-  rows.push(["  used as wanted", "{used - spam}"])
+  var rows: List<List<Text>> = [["messages read", "{mail.messages.size + mail.deleted}"]]
+  for (title, count) in tally(mail, chosen) { rows.push(["  {title}", "{count}"]) }
   if used > 0 { rows.push(["spam fraction", probabilities.text(spam, used)]) }
   section("Summary", rows, [:left, :right])
+}
+
+// Returns the rows below the summary's total.
+fn tally(mail: Mail, chosen: Selection) -> List<(Text, Size)> {
+  proved require selection.accounts_for(chosen, mail.messages)
+  claim result.sum(row => row.1) == mail.messages.size + mail.deleted
+
+  proof outcomes_add_up(chosen.outcomes)
+  spam = chosen.examples.values().count(example => example.is_spam)
+  [
+    ("marked as deleted", mail.deleted),
+    (Flaw.forwarded.title, count_of(:flawed(:forwarded), chosen.outcomes)),
+    (Flaw.no_score.title, count_of(:flawed(:no_score), chosen.outcomes)),
+    (Flaw.bad_score.title, count_of(:flawed(:bad_score), chosen.outcomes)),
+    (Flaw.no_id.title, count_of(:flawed(:no_id), chosen.outcomes)),
+    ("conflicted", count_of(:conflicted, chosen.outcomes)),
+    ("repeated Message-ID", count_of(:repeated, chosen.outcomes)),
+    ("used as spam", spam),
+    ("used as wanted", chosen.examples.size - spam),
+  ]
+}
+
+fn count_of(wanted: Outcome, outcomes: [Outcome]) -> Size {
+  outcomes.count(outcome => outcome == wanted)
+}
+
+proof fn outcomes_add_up(outcomes: [Outcome]) {
+  claim outcomes.size
+    == outcomes.count(outcome => outcome == :flawed(:forwarded))
+      + outcomes.count(outcome => outcome == :flawed(:no_score))
+      + outcomes.count(outcome => outcome == :flawed(:bad_score))
+      + outcomes.count(outcome => outcome == :flawed(:no_id))
+      + outcomes.count(outcome => outcome == :conflicted)
+      + outcomes.count(outcome => outcome == :repeated)
+      + outcomes.count(outcome => outcome is :used)
 }
 
 fn calibration(steps: [Step]) -> Text {
@@ -176,14 +174,18 @@ fn conflicts(mail: [Message], ids: Set<Text>) -> Text {
   lines
 }
 
-fn left_out(mail: [Message]) -> Text {
+fn left_out(mail: [Message], chosen: Selection) -> Text {
   var lines = "Left out\n"
-  for message in mail {
-    reasons = flaws_of(message.facts).map(flaw => explain(flaw, message.facts))
-    if not reasons.is_empty() { lines.add(line(message, reasons.join("; "))) }
+  for at, message in mail {
+    if chosen.outcomes[at] is :flawed(_) { lines.add(left_out_line(message)) }
   }
 
   lines
+}
+
+fn left_out_line(message: Message) -> Text {
+  reasons = selection.flaws_of(message.facts).map(flaw => explain(flaw, message.facts))
+  line(message, reasons.join("; "))
 }
 
 fn explain(flaw: Flaw, facts: Facts) -> Text {

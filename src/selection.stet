@@ -7,8 +7,51 @@ pub type Label = spam | wanted
 // One message in one folder. `number` counts from 1 within that folder.
 pub data Message { folder: Text, number: Size, label: Label, facts: Facts }
 
-// Both are by Message-ID, so no ID can have two examples.
-pub data Selection { examples: Map<Text, Example>, conflicts: Set<Text> }
+// Why a message can't be an example, whatever else is in the folders.
+pub table Flaw | title: Str {
+  forwarded    | "forwarded copy"
+  no_score     | "no score"
+  bad_score    | "unusable score"
+  no_id        | "no Message-ID"
+}
+
+// What became of a message. It's the first of these that applies.
+pub type Outcome = flawed(Flaw) | conflicted | repeated | used
+
+// The first two are by Message-ID, so no ID can have two examples. Each message has an outcome, at
+// its own position.
+pub data Selection { examples: Map<Text, Example>, conflicts: Set<Text>, outcomes: List<Outcome> }
+
+pub spec fn is_usable(message: Message) -> Bool {
+  message.facts.id is not none
+    and message.facts.score is :scored(_)
+    and not message.facts.is_forwarded
+}
+
+spec fn has_flaw(facts: Facts, flaw: Flaw) -> Bool {
+  match flaw {
+    :forwarded => facts.is_forwarded
+    :no_score => facts.score is :missing
+    :bad_score => facts.score is not :scored(_) | :missing
+    :no_id => facts.id is none
+  }
+}
+
+// Returns the flaws in the order of their table.
+pub fn flaws_of(facts: Facts) -> List<Flaw> {
+  claim every flaw: Flaw { result.has(flaw) == has_flaw(facts, flaw) }
+
+  var flaws = List<Flaw>()
+  if facts.is_forwarded { flaws.push(:forwarded) }
+  match facts.score {
+    :scored(_) => {}
+    :missing => flaws.push(:no_score)
+    :not_a_number(_) | :too_large(_) | :unchecked => flaws.push(:bad_score)
+  }
+
+  if facts.id is none { flaws.push(:no_id) }
+  flaws
+}
 
 spec fn sits_in(label: Label, id: Text, mail: [Message]) -> Bool {
   any message in mail { message.label == label and message.facts.id == id }
@@ -19,6 +62,42 @@ spec fn is_source(message: Message, id: Text, example: Example) -> Bool {
     and not message.facts.is_forwarded
     and message.facts.score == :scored(example.score)
     and example.is_spam == (message.label == :spam)
+}
+
+spec fn has_usable_copy(id: Text, mail: [Message]) -> Bool {
+  any message in mail { message.facts.id == id and is_usable(message) }
+}
+
+// The outcome is true of the message, which comes after the `earlier` ones.
+spec fn is_outcome_of(
+  outcome: Outcome,
+  message: Message,
+  earlier: [Message],
+  conflicts: Set<Text>,
+) -> Bool {
+  if outcome is :flawed(flaw) {
+    return has_flaw(message.facts, flaw) and not is_usable(message)
+  }
+
+  id = message.facts.id else return false
+  is_usable(message)
+    and outcome
+      == if conflicts.has(id) {
+        Outcome.conflicted
+      } else if has_usable_copy(id, earlier) {
+        Outcome.repeated
+      } else {
+        Outcome.used
+      }
+}
+
+// Each message has its true outcome, and there are as many examples as messages that were used.
+pub spec fn accounts_for(chosen: Selection, mail: [Message]) -> Bool {
+  chosen.outcomes.size == mail.size
+    and chosen.outcomes.count(outcome => outcome is :used) == chosen.examples.size
+    and every at, message in mail {
+      is_outcome_of(chosen.outcomes[at], message, mail[..at], chosen.conflicts)
+    }
 }
 
 // Every copy counts here, even one whose score can't be used, since someone still gave it a label.
@@ -60,14 +139,54 @@ pub fn select(mail: [Message]) -> Selection {
     }
   }
 
-  conflicts = ids_in(:spam, mail).intersection(ids_in(:wanted, mail))
-  var examples = Map<Text, Example>()
-  for message in mail {
-    id = message.facts.id else continue
-    :scored(score) = message.facts.score else continue
-    if message.facts.is_forwarded or conflicts.has(id) or examples.has(id) { continue }
-    examples[id] = Example { score, is_spam: message.label == :spam }
+  claim accounts_for(result, mail)
+
+  // An example has the score and label of the very copy that's said to be used.
+  claim every at, message in mail {
+    if result.outcomes[at] is :used {
+      message.facts.id is some(id)
+        and result.examples.get(id) is some(example)
+        and is_source(message, id, example)
+    }
   }
 
-  Selection { examples, conflicts }
+  conflicts = ids_in(:spam, mail).intersection(ids_in(:wanted, mail))
+  var examples = Map<Text, Example>(), outcomes = List<Outcome>()
+  for at, message in mail {
+    invariant outcomes.size == at and outcomes.count(outcome => outcome is :used) == examples.size
+    invariant every id: Text {
+      examples.has(id) == (has_usable_copy(id, mail[..at]) and not conflicts.has(id))
+    }
+
+    invariant every id, example in examples {
+      any source in mail { is_source(source, id, example) }
+    }
+
+    invariant every i in 0..at { is_outcome_of(outcomes[i], mail[i], mail[..i], conflicts) }
+    invariant every i in 0..at {
+      if outcomes[i] is :used {
+        mail[i].facts.id is some(id)
+          and examples.get(id) is some(example)
+          and is_source(mail[i], id, example)
+      }
+    }
+
+    if flaws_of(message.facts).first() is some(flaw) {
+      outcomes.push(:flawed(flaw))
+      continue
+    }
+
+    id = message.facts.id else never
+    :scored(score) = message.facts.score else never
+    if conflicts.has(id) {
+      outcomes.push(:conflicted)
+    } else if examples.has(id) {
+      outcomes.push(:repeated)
+    } else {
+      outcomes.push(:used)
+      examples[id] = Example { score, is_spam: message.label == :spam }
+    }
+  }
+
+  Selection { examples, conflicts, outcomes }
 }
