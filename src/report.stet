@@ -13,15 +13,44 @@ pub fn render(mail: Mail, chosen: Selection, steps: [Step], measured: [Band]) ->
   proved require isotonic.rises(steps), bands.rises(measured)
   proved require selection.accounts_for(chosen, mail.messages)
 
-  var sections: List<Text> = [summary(mail, chosen)]
-  if not steps.is_empty() { sections.push(calibration(steps)) }
-  if not measured.is_empty() { sections.push(reliability(measured)) }
-  if not chosen.conflicts.is_empty() { sections.push(conflicts(mail.messages, chosen.conflicts)) }
-  if chosen.outcomes.any(outcome => outcome is :flawed(_)) {
-    sections.push(left_out(mail.messages, chosen))
+  // Each message that has no usable score or no Message-ID, or is a forward, is reported.
+  claim every message in mail.messages {
+    if not selection.is_usable(message) { result.contains(left_out_line(message)) }
   }
 
-  sections.join("\n")
+  // So is every copy of a conflicted Message-ID.
+  claim every message in mail.messages {
+    if is_conflicted(message, chosen.conflicts) { result.contains(conflict_line(message)) }
+  }
+
+  var text = summary(mail, chosen)
+  if not steps.is_empty() { add_section(edit text, calibration(steps)) }
+  if not measured.is_empty() { add_section(edit text, reliability(measured)) }
+  if not chosen.conflicts.is_empty() {
+    add_section(edit text, conflicts(mail.messages, chosen.conflicts))
+  }
+
+  if chosen.outcomes.any(outcome => outcome is :flawed(_)) {
+    add_section(edit text, left_out(mail.messages, chosen))
+  }
+
+  text
+}
+
+// Adds to the text. The claim is what the proofs of the reported lines need to know of that.
+fn append(edit text: Text, more: Str) {
+  claim every part: Text {
+    if (old text).contains(part) or more.contains(part) { text.contains(part) }
+  }
+
+  claim text.contains(more)
+
+  text.add(more)
+}
+
+fn add_section(edit text: Text, more: Str) {
+  append(edit text, "\n")
+  append(edit text, more)
 }
 
 fn section(title: Str, rows: [List<Text>], alignments: [unicode.Align]) -> Text {
@@ -165,19 +194,51 @@ spec fn shows_band(row: List<Text>, band: Band) -> Bool {
 
 // Lists every copy of each conflicted Message-ID, so that the wrong one can be found and moved.
 fn conflicts(mail: [Message], ids: Set<Text>) -> Text {
+  claim every message in mail {
+    if is_conflicted(message, ids) { result.contains(conflict_line(message)) }
+  }
+
   copies = mail.filter(message => message.facts.id is some(id) and ids.has(id))
   var lines = "Conflicts\n"
-  for _, group in copies.group_by(message => message.facts.id) {
-    for message in group { lines.add(line(message, "filed as {message.label.name}")) }
+  groups = copies.group_by(message => message.facts.id).values()
+  for at, group in groups {
+    invariant every done in groups[..at] {
+      every message in done { lines.contains(conflict_line(message)) }
+    }
+
+    for i, message in group {
+      invariant every done in groups[..at] {
+        every each in done { lines.contains(conflict_line(each)) }
+      }
+
+      invariant every each in group[..i] { lines.contains(conflict_line(each)) }
+
+      append(edit lines, conflict_line(message))
+    }
   }
 
   lines
 }
 
+spec fn is_conflicted(message: Message, ids: Set<Text>) -> Bool {
+  message.facts.id is some(id) and ids.has(id)
+}
+
+fn conflict_line(message: Message) -> Text { line(message, "filed as {message.label.name}") }
+
 fn left_out(mail: [Message], chosen: Selection) -> Text {
+  proved require selection.accounts_for(chosen, mail)
+  claim every message in mail {
+    if not selection.is_usable(message) { result.contains(left_out_line(message)) }
+  }
+
   var lines = "Left out\n"
   for at, message in mail {
-    if chosen.outcomes[at] is :flawed(_) { lines.add(left_out_line(message)) }
+    invariant every each in mail[..at] {
+      if not selection.is_usable(each) { lines.contains(left_out_line(each)) }
+    }
+
+    if chosen.outcomes[at] is :flawed(_) { append(edit lines, left_out_line(message)) }
   }
 
   lines
