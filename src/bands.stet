@@ -53,14 +53,19 @@ pub spec fn rises(measured: [Band]) -> Bool {
   }
 }
 
+pub spec fn are_bands_of(measured: [Band], examples: [Example], steps: [Step]) -> Bool {
+  rises(measured)
+    and (every band in measured { describes(band, examples, steps) })
+    and every example in examples {
+      any band in measured { band.low <= example.score < band.high }
+    }
+}
+
 // Returns the bands that have examples, in rising order. `steps` is the fit of those examples.
 pub fn measure(examples: [Example], steps: [Step], width: Width) -> List<Band> {
   proved require isotonic.rises(steps), isotonic.covers_all(steps, examples)
-  claim rises(result)
-  claim every band in result { is_aligned(band, width) and describes(band, examples, steps) }
-  claim every example in examples {
-    any band in result { band.low <= example.score < band.high }
-  }
+  claim are_bands_of(result, examples, steps)
+  claim every band in result { is_aligned(band, width) }
 
   sorted = examples.sorted_by(example => example.score)
   runs = sorted.chunks_by(example => band_number(example.score, width))

@@ -66,6 +66,12 @@ pub spec fn covers_all(steps: [Step], examples: [Example]) -> Bool {
   }
 }
 
+pub spec fn is_fit_of(steps: [Step], examples: [Example]) -> Bool {
+  rises(steps) and covers_all(steps, examples) and every step in steps {
+    describes(step, examples) and cannot_be_split(step, examples)
+  }
+}
+
 // Returns the steps in rising order.
 pub fn fit(examples: [Example]) -> List<Step> {
   claim never panics  // So Step's rule, which keeps a probability from 0 to 1, is never broken.

@@ -10,8 +10,9 @@ import ./selection { Flaw, Message, Outcome, Selection }
 
 // Sections with nothing in them are left out.
 pub fn render(mail: Mail, chosen: Selection, steps: [Step], measured: [Band]) -> Text {
-  proved require isotonic.rises(steps), bands.rises(measured)
   proved require selection.accounts_for(chosen, mail.messages)
+  proved require isotonic.is_fit_of(steps, chosen.examples.values())
+  proved require bands.are_bands_of(measured, chosen.examples.values(), steps)
 
   // Each message that has no usable score or no Message-ID, or is a forward, is reported.
   claim every message in mail.messages {

@@ -91,9 +91,13 @@ spec fn is_outcome_of(
       }
 }
 
-// Each message has its true outcome, and there are as many examples as messages that were used.
+// The conflicts are the Message-IDs that have both labels, each message has its true outcome, and
+// there are as many examples as messages that were used.
 pub spec fn accounts_for(chosen: Selection, mail: [Message]) -> Bool {
-  chosen.outcomes.size == mail.size
+  (every id: Text {
+    chosen.conflicts.has(id) == (sits_in(:spam, id, mail) and sits_in(:wanted, id, mail))
+  })
+    and chosen.outcomes.size == mail.size
     and chosen.outcomes.count(outcome => outcome is :used) == chosen.examples.size
     and every at, message in mail {
       is_outcome_of(chosen.outcomes[at], message, mail[..at], chosen.conflicts)
@@ -114,9 +118,7 @@ fn ids_in(label: Label, mail: [Message]) -> Set<Text> {
 
 // Each Message-ID's example comes from its first usable copy.
 pub fn select(mail: [Message]) -> Selection {
-  claim every id: Text {
-    result.conflicts.has(id) == (sits_in(:spam, id, mail) and sits_in(:wanted, id, mail))
-  }
+  claim accounts_for(result, mail)
 
   // Every example has the score and label of a message that wasn't forwarded.
   claim every id, example in result.examples {
@@ -138,8 +140,6 @@ pub fn select(mail: [Message]) -> Selection {
       result.examples.has(id) != result.conflicts.has(id)
     }
   }
-
-  claim accounts_for(result, mail)
 
   // An example has the score and label of the very copy that's said to be used.
   claim every at, message in mail {
