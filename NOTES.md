@@ -40,6 +40,7 @@
   be checked for a forward, so it's reported and left out. So is one inside more than 4 SpamAssassin
   reports that encode it or hold it as text. Other malformed mail is read leniently.
 - A message that's marked as deleted is counted in the summary and otherwise ignored. A mail
-  program's own folder-data message isn't counted or numbered.
+  program's own folder-data message, which comes first in its file and has no score, isn't counted
+  or numbered.
 - The summary counts a message under the first of its rows that applies. Left out gives every reason.
 - Bands start at multiples of their width. A section with nothing in it isn't printed.

@@ -13,8 +13,9 @@ pub fn Mail.add_folder(edit self, path: Path, name: Str, label: Label, score_hea
   var file = io.reader(path), reader = mbox.Reader.new(), number = 0
   reader.max_message_bytes = system.no_limit
   loop {
+    is_first = reader.offset() == 0
     var message = reader.next(() => file.next()) else return
-    if message.is_folder_data() { continue }
+    if is_first and is_folder_data(message, score_header) { continue }
     number += 1
 
     // A message that was moved to the other folder stays in this file until it's compacted.
@@ -25,4 +26,10 @@ pub fn Mail.add_folder(edit self, path: Path, name: Str, label: Label, score_hea
       @messages.push(Message { folder: name, number, label, facts })
     }
   }
+}
+
+// A sender can write the header that marks a mail program's own message, but can't keep the filter
+// from adding a score.
+fn is_folder_data(message: mbox.Message, score_header: Str) -> Bool {
+  message.is_folder_data() and messages.inspect(message.bytes, score_header).score is :missing
 }

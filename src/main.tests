@@ -74,6 +74,15 @@ test "a message that was moved, and is only marked as deleted, makes no conflict
   })
 }
 
+test "a sender can't hide a message by marking it as the folder's own data" with scenarios {
+  mark = "X-IMAP: 1 2\n"
+  with_folders(mail("a", "5", mark) + mail("b", "6", mark) + entry(mark), entry(mark), () => {
+    result = run_command(both)
+    expect steps(result) == ["5 6 2 2 1.0000"]
+    expect rows(result, "Left out") == ["junk #3: no score; no Message-ID"]
+  })
+}
+
 const resent = "Resent-From: b@x\n"
 
 test "the summary accounts for every message once" with scenarios {
