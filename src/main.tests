@@ -213,7 +213,7 @@ test "a reader that goes away ends the tool with 141" with scenarios {
 // Generated mail has few IDs and scores, so that repeats, conflicts and ties are common.
 type SmallId = Int where 0 <= it <= 11
 type SmallScore = Int where -2 <= it <= 3
-type Kind = plain | attached | redirected | no_score | bad_score | no_id
+type Kind = plain | attached | outlook | quoted | redirected | no_score | bad_score | no_id
 data Drawn { id: SmallId, score: SmallScore, kind: Kind }
 
 fn Drawn.entry(self) -> Text {
@@ -224,6 +224,9 @@ fn Drawn.entry(self) -> Text {
       "{@score}",
       "Content-Type: message/rfc822\n\nMessage-ID: <0>\nX-Spam-Score: 9\n",
     )
+    :outlook =>
+      mail("{@id}", "{@score}", "Content-Type: application/vnd.ms-outlook; name=offer.msg\n")
+    :quoted => mail("{@id}", "{@score}", "Subject: [Fwd: offer]\n\nFrom: a@x\n")
     :redirected => mail("{@id}", "{@score}", resent)
     :no_score => entry("Message-ID: <{@id}>\n")
     :bad_score => mail("{@id}", "{@score} stars")
@@ -275,4 +278,93 @@ test "the printed report keeps the spec's rules" (junk: List<Drawn>, inbox: List
       expect ((weighted - F64(used.count(example => example.1))) / total).abs() <= 0.00005
     },
   )
+}
+
+table Kind.row_title(self) -> Str? {
+  :plain     => none
+  :attached or :outlook or :quoted or :redirected => "forwarded copy"
+  :no_score  => "no score"
+  :bad_score => "unusable score"
+  :no_id     => "no Message-ID"
+}
+
+data Filed { drawn: Drawn, is_spam: Bool, is_deleted: Bool }
+
+fn Filed.has_id(self, id: Int) -> Bool {
+  not @is_deleted and @drawn.kind != :no_id and @drawn.id == id
+}
+
+// Returns the summary's row for the message at this position, in the order that they're read.
+fn summary_row(all: [Filed], at: Size) -> Str {
+  filed = all[at]
+  id = filed.drawn.id
+  if filed.is_deleted { return "marked as deleted" }
+  if filed.drawn.kind.row_title() is some(title) { return title }
+  if all.any(other => other.has_id(id) and other.is_spam != filed.is_spam) { return "conflicted" }
+  if all[..at].any(other => other.has_id(id) and other.drawn.kind == :plain) {
+    return "repeated Message-ID"
+  }
+
+  if filed.is_spam { "used as spam" } else { "used as wanted" }
+}
+
+fn folder_of(mail: [Filed]) -> Text {
+  mail
+    .map(filed => {
+      text = filed.drawn.entry()
+      if filed.is_deleted { text.replace_first("\n", "\nX-Status: D\n") } else { text }
+    })
+    .join("")
+}
+
+test "each message is in the right row of the summary, and is listed if it's unusable" (
+  generated: List<Filed>,
+) with scenarios {
+  junk = generated.filter(filed => filed.is_spam)
+  inbox = generated.filter(filed => not filed.is_spam)
+  all = junk + inbox
+  var expected_rows = List<Str>(), expected_lines = List<Text>()
+  for at, filed in all {
+    row = summary_row(all, at)
+    expected_rows.push(row)
+    if filed.is_deleted or filed.drawn.kind == :plain { continue }
+    place = if filed.is_spam { "junk #{at + 1}" } else { "inbox #{at + 1 - junk.size}" }
+    expected_lines.push(match filed.drawn.kind {
+      :no_id => "{place}: {row}"
+      :bad_score =>
+        "{place} <{filed.drawn.id}>: the score \"{filed.drawn.score} stars\" isn't a number"
+      else => "{place} <{filed.drawn.id}>: {row}"
+    })
+  }
+
+  with_folders(folder_of(junk), folder_of(inbox), () => {
+    result = run_command(both)
+    summary = rows(result, "Summary")
+    expect summary[0] == "messages read {all.size}"
+    for row in summary[1..10] {
+      (title, some(count)) = row.cut_last(' ') else panic("a row has a title and a count")
+      expect count == "{expected_rows.count(expected => expected == title)}"
+    }
+
+    if expected_lines.is_empty() {
+      expect not result.stdout.contains("Left out")
+    } else {
+      expect rows(result, "Left out") == expected_lines
+    }
+  })
+}
+
+const readme: Str = embed "../README.md"
+const examples = embed "../example/"
+
+test "the README's example prints what it says" with scenarios {
+  with_folders("", "", () => {
+    for (name, bytes) in examples { write_file("example/{name}", bytes) }
+    result = run_command(
+      "--spam example/ann/Junk example/bob/Junk --wanted example/ann/Inbox example/bob/Inbox"
+        + " --band-width 5"
+    )
+    indented = result.stdout.lines().map(line => if line.is_empty() { "" } else { "    {line}" })
+    expect readme.contains("It prints:\n\n{indented.join("\n")}\n\n- ")
+  })
 }

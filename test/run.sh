@@ -33,5 +33,10 @@ expect_text err 'no message could be used'
 expect_exit 2 "$PROGRAM" --spam junk --wanted missing
 expect_text err 'no such file or folder'
 
+if [ -w /dev/full ]; then
+  expect_exit 3 sh -c '"$PROGRAM" --spam junk --wanted inbox > /dev/full'
+  expect_text err 'the output is incomplete'
+fi
+
 expect_exit 0 "$PROGRAM" --help
 expect_text out usage
