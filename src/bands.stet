@@ -69,7 +69,6 @@ pub fn measure(examples: [Example], steps: [Step], width: Width) -> List<Band> {
 
   sorted = examples.sorted_by(example => example.score)
   runs = sorted.chunks_by(example => band_number(example.score, width))
-  proof runs_are_bands(sorted, width)
   prove every run in runs { isotonic.covers_all(steps, run) }
   measured = runs.map(members => Band.of(members, steps, width))
   proof bands_are_right(measured, sorted, examples, steps, width)

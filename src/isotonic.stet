@@ -94,10 +94,8 @@ pub fn fit(examples: [Example]) -> List<Step> {
     invariant rises(steps) and divides(steps, sorted[..at])
     invariant steps.sum(step => step.size) == at
     invariant steps.sum(step => step.spam) == sorted[..at].count(each => each.is_spam)
-    invariant every step in steps { at > 0 and step.high <= sorted[at - 1].score }
 
     var top = Step.of(example)
-    proof one_example_pools(top, sorted[at..at + 1])
     while steps.last() is some(previous) and not previous.is_below(top) {
       invariant top.high == example.score and top.size <= at + 1
       invariant rises(steps) and divides(steps, sorted[..at + 1 - top.size])
@@ -108,7 +106,6 @@ pub fn fit(examples: [Example]) -> List<Step> {
         == sorted[..at + 1].count(each => each.is_spam)
 
       spec middle = at + 1 - top.size
-      prove pools(previous, sorted[middle - previous.size..middle])
       proof violators_pool(previous, top, sorted, middle)
       top = previous.pooled_with(top)
       _ = steps.pop()

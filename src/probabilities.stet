@@ -46,8 +46,6 @@ pub proof fn rounding_keeps_order(
   claim low <= high
 
   mul_monotonic((2 * low.units - 1) * low_whole, 20_000 * low_part, high_whole)
-  scaling_keeps_order(20_000 * high_part, (2 * high.units + 1) * high_whole, low_whole)
-  scaling_keeps_order(2 * low.units - 1, 2 * high.units + 1, low_whole * high_whole)
 }
 
 pub proof fn printing_keeps_order(

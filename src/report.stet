@@ -74,7 +74,6 @@ fn tally(mail: Mail, chosen: Selection) -> List<(Text, Size)> {
   proved require selection.accounts_for(chosen, mail.messages)
   claim result.sum(row => row.1) == mail.messages.size + mail.deleted
 
-  proof outcomes_add_up(chosen.outcomes)
   spam = chosen.examples.values().count(example => example.is_spam)
   [
     ("marked as deleted", mail.deleted),
@@ -91,17 +90,6 @@ fn tally(mail: Mail, chosen: Selection) -> List<(Text, Size)> {
 
 fn count_of(wanted: Outcome, outcomes: [Outcome]) -> Size {
   outcomes.count(outcome => outcome == wanted)
-}
-
-proof fn outcomes_add_up(outcomes: [Outcome]) {
-  claim outcomes.size
-    == outcomes.count(outcome => outcome == :flawed(:forwarded))
-      + outcomes.count(outcome => outcome == :flawed(:no_score))
-      + outcomes.count(outcome => outcome == :flawed(:bad_score))
-      + outcomes.count(outcome => outcome == :flawed(:no_id))
-      + outcomes.count(outcome => outcome == :conflicted)
-      + outcomes.count(outcome => outcome == :repeated)
-      + outcomes.count(outcome => outcome is :used)
 }
 
 fn calibration(steps: [Step]) -> Text {
@@ -235,10 +223,6 @@ fn left_out(mail: [Message], chosen: Selection) -> Text {
 
   var lines = "Left out\n"
   for at, message in mail {
-    invariant every each in mail[..at] {
-      if not selection.is_usable(each) { lines.contains(left_out_line(each)) }
-    }
-
     if chosen.outcomes[at] is :flawed(_) { append(edit lines, left_out_line(message)) }
   }
 

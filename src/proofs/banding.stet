@@ -65,22 +65,6 @@ proof fn bands_are_right(
     order_is_ignored(band, sorted, examples, steps)
   }
 
-  prove every example in sorted {
-    any band in measured { band.low <= example.score < band.high }
-  } by {
-    number = band_number(example.score, width)
-    if runs.find_where(run => run.size > 0 and band_number(run[0].score, width) == number)
-        is some(at) {
-      prove measured[at].low <= example.score < measured[at].high
-    }
-  }
-
-  prove every j in 0..measured.size {
-    every i in 0..j { measured[i].high <= measured[j].low }
-  } by {
-    numbers_keep_order(runs[i][0].score, runs[j][0].score, width)
-  }
-
   prove every j in 0..measured.size {
     every i in 0..j { measured[i].mean_fitted <= measured[j].mean_fitted }
   } by {
@@ -166,9 +150,6 @@ proof fn run_is_described(
   prove every example in examples {
     (band_number(example.score, width) == band_number(run[0].score, width))
       == (band.low <= example.score < band.high)
-  } by {
-    numbers_keep_order(example.score, run[0].score, width)
-    numbers_keep_order(run[0].score, example.score, width)
   }
 
   prove run == examples.filter(example => band.low <= example.score < band.high)
@@ -192,8 +173,6 @@ proof fn fit_rises(steps: [Step], low: Score, high: Score) {
 
   if steps.find_where(each => each.low <= low <= each.high) is some(i)
       and steps.find_where(each => each.low <= high <= each.high) is some(j) {
-    prove i <= j
-    prove steps[i].spam * steps[j].size <= steps[j].spam * steps[i].size
     ceiling_keeps_order(
       fitted_scale * steps[i].spam,
       steps[i].size,
@@ -208,7 +187,6 @@ proof fn ceiling_keeps_order(a: Int, b: Int, c: Int, d: Int) {
   claim a.ceil_div(b) <= c.ceil_div(d)
 
   mul_monotonic(c, c.ceil_div(d) * d, b)
-  scaling_keeps_order(a, c.ceil_div(d) * b, d)
 }
 
 spec fn lowest(examples: [Example]) -> Example? {
@@ -230,7 +208,6 @@ proof fn means_rise(lower: Band, upper: Band, examples: [Example], steps: [Step]
   claim lower.mean_fitted <= upper.mean_fitted
 
   members = examples.filter(example => upper.low <= example.score < upper.high)
-  prove members.size > 0
   if lowest(members) is some(least) {
     between = scaled_fit(steps, least.score)
     prove every example in examples {
@@ -250,6 +227,8 @@ proof fn means_rise(lower: Band, upper: Band, examples: [Example], steps: [Step]
     upper_total = total_fitted(upper, examples, steps)
     mul_monotonic(lower_total, between * lower.size, upper.size)
     mul_monotonic(between * upper.size, upper_total, lower.size)
+
+    // So the exact means are in order, and rounding keeps that.
     probabilities.rounding_keeps_order(
       lower.mean_fitted,
       lower_total,

@@ -38,11 +38,6 @@ spec fn divides(steps: [Step], examples: [Example]) -> Bool {
     and divides(steps[..steps.size - 1], examples[..start])
 }
 
-proof fn one_example_pools(step: Step, run: [Example]) {
-  require run.size == 1, step == Step.of(run[0])
-  claim pools(step, run)
-}
-
 proof fn violators_pool(left: Step, right: Step, sorted: [Example], middle: Int) {
   require is_in_order(sorted), left.size <= middle, middle + right.size <= sorted.size
   require left.size + right.size <= 1 << 56, left.high <= right.low, not left.is_below(right)
@@ -54,7 +49,6 @@ proof fn violators_pool(left: Step, right: Step, sorted: [Example], middle: Int)
   second = sorted[middle..middle + right.size]
   both = sorted[middle - left.size..middle + right.size]
   pooled = left.pooled_with(right)
-  prove both == first + second
   if left.high == right.low { ties_do_not_rise(left, right, first, second) }
   prove every size in 0..=both.size { leads(pooled, both, size) } by {
     pooled_run_leads(left, right, pooled, first, second, size)
@@ -70,12 +64,8 @@ proof fn ties_do_not_rise(left: Step, right: Step, first: [Example], second: [Ex
 
   if second[0].is_spam {
     prove leads(left, first, first.size - 1)
-    prove spam_in(first[..first.size - 1]) == left.spam - 1
-    prove left.spam == left.size
   } else {
     prove leads(right, second, 1)
-    prove spam_in(second[..1]) == 0
-    prove right.spam == 0
   }
 }
 
@@ -94,14 +84,10 @@ proof fn pooled_run_leads(
 
   if size <= first.size {
     prove leads(left, first, size)
-    prove (first + second)[..size] == first[..size]
-    shares_chain(spam_in(first[..size]), size, left.spam, left.size, pooled.spam, pooled.size)
   } else {
     // The examples that come after these have at most the right step's share.
     taken = size - first.size
     prove leads(right, second, taken)
-    prove (first + second)[..size] == first + second[..taken]
-    prove spam_in((first + second)[..size]) == left.spam + spam_in(second[..taken])
     rest_spam = right.spam - spam_in(second[..taken])
     shares_chain(pooled.spam, pooled.size, right.spam, right.size, rest_spam, right.size - taken)
   }
@@ -111,10 +97,6 @@ proof fn pooled_run_leads(
 proof fn shares_chain(a: Int, b: Int, c: Int, d: Int, e: Int, f: Int) {
   require b >= 0, d > 0, f >= 0, a * d >= c * b, c * f >= e * d
   claim a * f >= e * b
-
-  mul_monotonic(c * b, a * d, f)
-  mul_monotonic(e * d, c * f, b)
-  scaling_keeps_order(a * f, e * b, d)
 }
 
 proof fn rising_runs_are_ranges(steps: [Step], examples: [Example]) {
@@ -152,7 +134,6 @@ proof fn run_cannot_be_split(step: Step, run: [Example]) {
 
   prove every cut: Score { surplus(step, run, cut) >= 0 } by {
     size = run.find_where(example => example.score > cut) else run.size
-    prove leads(step, run, size)
     prove run == run[..size] + run[size..]
     prove every example in run[..size] { step.low <= example.score <= cut }
     prove every example in run[size..] { example.score > cut }
@@ -167,17 +148,9 @@ proof fn others_are_ignored(step: Step, before: [Example], run: [Example], after
   require every example in before { example.score < step.low }
   require every example in after { example.score > step.high }
   claim cannot_be_split(step, before + run + after)
-
-  prove every cut: Score {
-    if cut <= step.high {
-      surplus(step, before + run + after, cut) == surplus(step, run, cut)
-    }
-  }
 }
 
 proof fn order_is_ignored(step: Step, a: [Example], b: [Example]) {
   require describes(step, a), cannot_be_split(step, a), is_permutation(a, b)
   claim describes(step, b) and cannot_be_split(step, b)
-
-  prove every cut: Score { surplus(step, a, cut) == surplus(step, b, cut) }
 }

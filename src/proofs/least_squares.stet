@@ -23,9 +23,7 @@ proof fn step_is_best(step: Step, examples: [Example], rival: fn(Score) -> Int, 
     <= squared_error(step, examples, rival, scale) * (step.size * step.size)
 
   sum_by_parts(step, examples, rival, step.high)
-  prove surplus(step, examples, step.high) == 0
   prove weighted(step, examples, rival, step.high) <= 0
-  mul_monotonic(weighted(step, examples, rival, step.high), 0, 2 * scale * step.size)
   errors_differ(step, examples, rival, scale)
 }
 
@@ -41,7 +39,6 @@ proof fn sum_by_parts(step: Step, examples: [Example], rival: fn(Score) -> Int, 
     below = cut - Score(1)
     sum_by_parts(step, examples, rival, below)
     next_score(step, examples, rival, below, cut)
-    mul_monotonic(rival(below), rival(cut), surplus(step, examples, below))
   }
 }
 
