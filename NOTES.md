@@ -4,7 +4,11 @@
 - **What is a forwarded copy?** The spec doesn't define one. Here it's a message that carries
   another message, attached or quoted in its text, or that was redirected. The whole message is left
   out, and what it carries is never read as an example. The original still counts if it's in a
-  folder itself.
+  folder itself. A quoted forward is missed if its subject has no mark that's listed below and it
+  has no forwarding header.
+- **Should a mark of deletion be trusted?** A sender can write `X-Status: D` too, and if the mail
+  program keeps it, that message is only counted as deleted. Ignoring the mark would turn each moved
+  message into a conflict, so it's trusted.
 - **What about a message with no Message-ID?** It can't be checked for repeats or conflicts, so it's
   reported and left out.
 - **Which score counts when copies of one Message-ID differ?** That of the first usable copy, in the
@@ -43,4 +47,5 @@
   program's own folder-data message, which comes first in its file and has no score, isn't counted
   or numbered.
 - The summary counts a message under the first of its rows that applies. Left out gives every reason.
+- Probabilities are printed to four places, with halves rounded up.
 - Bands start at multiples of their width. A section with nothing in it isn't printed.

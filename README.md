@@ -60,17 +60,44 @@ default. The exit code is 0 after a fit, 1 if no message could be used, 2 for a 
 or a folder that can't be read, and 3 if the output couldn't be written.
 
 ## What's proved
-Of the fit, for any examples:
-- The probability rises with the score, and lies from 0 to 1.
-- Each row's counts are exactly those of the examples in its range, and every example is in one row.
-- The weighted mean of the probabilities, as exact fractions, is the examples' spam fraction.
+The proofs start from what was read of each message that isn't marked as deleted: its Message-ID,
+its score, its label and whether it's a forward. Apart from the fit's and the rounding's, they don't
+rule out a crash.
 
-Of the choice of examples, given each message's Message-ID, score, label and whether it's a forward:
+Of the choice of examples:
 - A Message-ID is a conflict exactly when it has both labels, and then it gives no example.
 - Any other gives one example if it has a copy with a score that isn't a forward, and otherwise none.
-  The example has the score and label of such a copy.
+  The example has the score and label of the first such copy.
+
+Of the fit, which is of just those examples:
+- The probability rises with the score, and lies from 0 to 1.
+- Each row's counts are exactly those of the examples in its range, and every example is in one row.
+- No row could be split into two whose probabilities rise, and no other fit that never falls has a
+  smaller squared error on any row's examples. So it's the isotonic fit.
+- The weighted mean of the probabilities, as exact fractions, is the examples' spam fraction.
+
+Of the bands:
+- Each has the given width and starts at a multiple of it, and every example is in exactly one.
+- A band's counts are exactly those of the examples in it. Its `fitted` is the mean of their
+  probabilities, taken to 15 places and then rounded to four.
+
+Of the report:
+- The cells under `examples` and `spam` spell those counts, and those under `probability` and
+  `observed` spell their ratio to four places. The cells under `probability` and `fitted` spell
+  numbers from 0 to 1 that never fall from one row to the next. These proofs stop at the cells,
+  before they're laid out as tables.
+- The counts for the summary's rows add up to the number of messages read.
+- The report's text has a line for each message that's a forward, has no Message-ID, or has a score
+  that's missing or unusable, and for each copy of a conflicted Message-ID. What those lines say is
+  only tested.
 
 ## What's only tested
-Reading the folders and headers, recognizing forwards, that the first usable copy is the one chosen,
-that the fit has the least squared error, the bands, and the printed report, which rounds to four
-places. One test runs a million small messages, which take about 4 seconds and 260 MB.
+- Reading the command line, the folders, the headers and the scores.
+- Recognizing forwards. A forward's score is kept out of the fit only if it's recognized, by the
+  signs that NOTES.md lists. All the mail in the tests is made up.
+- The 95% intervals, and the scores that are printed as the ends of rows and bands.
+- That each of the summary's counts is beside the right title, its spam fraction, and that nothing
+  else is listed as a conflict or as left out.
+- Laying out the tables, writing the report, and the exit codes.
+
+One test runs a million small messages, which take about 3 seconds and 270 MB.
