@@ -74,6 +74,18 @@ test "a message that was moved, and is only marked as deleted, makes no conflict
   })
 }
 
+test "a header that only resembles a mark of deletion doesn't hide a message" with scenarios {
+  lookalike = each(
+    "X-Status: Delivered\n",
+    "X-Status: PASSED\n",
+    "X-Mozilla-Status: 0001\nX-Mozilla-Status: 0009\n",  // Only the top one is Thunderbird's.
+  )
+
+  with_folders(mail("a", "5", lookalike) + mail("b", "6"), "", () => {
+    expect steps(run_command(both)) == ["5 6 2 2 1.0000"]
+  })
+}
+
 test "a sender can't hide a message by marking it as the folder's own data" with scenarios {
   mark = "X-IMAP: 1 2\n"
   with_folders(mail("a", "5", mark) + mail("b", "6", mark) + entry(mark), entry(mark), () => {
