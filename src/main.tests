@@ -366,6 +366,38 @@ test "each message is in the right row of the summary, and is listed if it's unu
   })
 }
 
+type StatusLetter = a | d | f | t
+type StatusWord = delivered | passed | draft | sold | ok
+
+// A field of the kind that mail programs keep for themselves, or one that looks like it.
+type Bookkeeping =
+  | flags(List<StatusLetter>)
+  | remark(StatusWord, is_upper: Bool)
+  | thunderbird(u16)
+  | keyword(StatusWord)
+
+fn Bookkeeping.field(self) -> Text {
+  match self {
+    :flags(letters) => "X-Status: {letters.map(letter => letter.name.upper_ascii()).join("")}\n"
+    :remark(word, is_upper) =>
+      "X-Status: {if is_upper { word.name.upper_ascii() } else { "Daily scan {word.name}" }}\n"
+    :thunderbird(bits) => "X-Mozilla-Status: {Int(bits).hex(4)}\n"
+    :keyword(word) => "X-Keywords: {word.name.upper_ascii()}\n"
+  }
+}
+
+test "a message is used unless a mail program's own flags say that it's deleted" (
+  fields: List<Bookkeeping>,
+) with scenarios {
+  is_deleted = fields.any(field => field is :flags(letters) and letters.has(:d))
+    or (fields.first_where(field => field is :thunderbird(_)) is some(:thunderbird(bits))
+      and bits & 8 != 0)
+  with_folders(mail("a", "5", fields.map(field => field.field()).join("")), "", () => {
+    expected = if is_deleted { "marked as deleted 1" } else { "used as spam 1" }
+    expect rows(run_command(both), "Summary").has(expected)
+  })
+}
+
 const readme: Str = embed "../README.md"
 const examples = embed "../example/"
 
