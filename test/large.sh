@@ -25,8 +25,16 @@ expect_row '1 500 499001 49900 0.1000'
 expect_row '500.001 999.99 499990 449991 0.9000'
 expect_row '999.991 999.999 9 9 1.0000'
 
-# This folder comes through a pipe, as one that's being decompressed would.
+# A sender can write any number of keywords, and they mustn't take minutes to read.
+{
+  printf 'From a@x Thu Jan  7 08:00:00 2027\nMessage-ID: <k@x>\nX-Spam-Score: 7\nX-Keywords:'
+  awk 'BEGIN { for (i = 0; i < 1000000; i++) printf " k%d", i; print "\n" }'
+} > junk
 : > empty
+timeout 30 "$PROGRAM" --spam junk --wanted empty > out
+expect_row '7 7 1 1 1.0000'
+
+# This folder comes through a pipe, as one that's being decompressed would.
 {
   printf 'From a@x Thu Jan  7 08:00:00 2027\nMessage-ID: <big@x>\nX-Spam-Score: 7\n\n'
   yes 'a line of a very large attachment' | head -c 300000000
