@@ -43,9 +43,11 @@
 - A message with over 10,000 parts, over 100 levels of them or a boundary too long for a line can't
   be checked for a forward, so it's reported and left out. So is one inside more than 4 SpamAssassin
   reports that encode it or hold it as text. Other malformed mail is read leniently.
-- A message that's marked as deleted is counted in the summary and otherwise ignored. A mail
-  program's own folder-data message, which comes first in its file and has no score, isn't counted
-  or numbered.
+- A message that's marked as deleted is counted in the summary and otherwise ignored. The mark is a
+  D in an X-Status that has only the flags A, D, F and T, or the bit 0008 in the top
+  X-Mozilla-Status.
+- A mail program's own folder-data message, which comes first in its file and has no score, isn't
+  counted or numbered.
 - The summary counts a message under the first of its rows that applies. Left out gives every reason.
 - Probabilities are printed to four places, with halves rounded up.
 - Bands start at multiples of their width. A section with nothing in it isn't printed.

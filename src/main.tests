@@ -74,6 +74,15 @@ test "a message that was moved, and is only marked as deleted, makes no conflict
   })
 }
 
+test "a mark of deletion is found in a malformed header" with scenarios {
+  stray = "To: a@x\nnot a field\nnor is this\n"
+  header =
+    each("{stray}X-Status: AD\nX-UID: 3\n", "X-Mozilla-Status: 0009\nstray\n{stray}Cc: b@x\n")
+  with_folders(mail("a", "5"), mail("a", "5", header).replace("\n", each("\n", "\r\n")), () => {
+    expect steps(run_command(both)) == ["5 5 1 1 1.0000"]
+  })
+}
+
 test "a header that only resembles a mark of deletion doesn't hide a message" with scenarios {
   lookalike = each(
     "X-Status: Delivered\n",
