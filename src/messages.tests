@@ -32,6 +32,11 @@ test "a Message-ID is the same however its field is laid out" {
   expect facts("Message-Id: {value}\n\n").id == "a@X"
 }
 
+test "a comment isn't part of a Message-ID that has no brackets" {
+  expect facts("Message-ID: a@x (added by postmaster)\n\n").id == "a@x"
+  expect facts("Message-ID: <> (added by postmaster)\n\n").id is none
+}
+
 test "an empty Message-ID is none" {
   expect facts(each("To: a@x\n\n", "Message-ID:\n\n", "Message-ID: <>\n\n")).id is none
 }
