@@ -41,6 +41,29 @@ test "an empty Message-ID is none" {
   expect facts(each("To: a@x\n\n", "Message-ID:\n\n", "Message-ID: <>\n\n")).id is none
 }
 
+type Padding = space | fold | comment | nested_comment | comment_with_address
+
+table Padding.text(self) -> Str {
+  :space                => " "
+  :fold                 => "\n\t"
+  :comment              => " (added by postmaster)"
+  :nested_comment       => "(a (b) c)"
+  :comment_with_address => " (added by <p@y>)"
+}
+
+fn padding(pieces: [Padding]) -> Text { pieces.map(piece => piece.text()).join("") }
+
+test "brackets, comments and folds never change a Message-ID, or make one" (
+  number: u8?,
+  before: List<Padding>,
+  inside: List<Padding>,
+  after: List<Padding>,
+) {
+  written = if number is some(n) { "{n}{padding(inside)}@x" } else { padding(inside) }
+  value = padding(before) + each("", "<") + written + each("", ">") + padding(after)
+  expect facts("Message-ID:{value}\n\n").id == number.map(n => "{n}@x")
+}
+
 test "Message-IDs that aren't UTF-8 stay apart" {
   ids = [u8(0xe8), 0xe9].map(byte => inspect(concat(["Message-ID: <", [byte], "@x>\n\n"]), "X").id)
   expect ids[0] != ids[1]
