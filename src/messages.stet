@@ -1,6 +1,7 @@
 // What the calibration needs to know about one message, read from its bytes.
 import extra/mime
 import ./forwarding
+import ./message_ids
 import ./scores { Score }
 
 // What a message's score header holds. The texts are the header's value. `unchecked` means that
@@ -11,7 +12,7 @@ pub data Facts { id: Text?, score: Reading, is_forwarded: Bool }
 
 pub fn inspect(bytes: [u8], score_header: Str) -> Facts {
   (message, is_whole) = forwarding.parse(bytes)
-  id = message_id(message.headers)
+  id = message_ids.read(message.headers)
   is_forwarded = forwarding.is_forwarded(message) catch TooDeep(_) {
     return Facts { id, score: :unchecked, is_forwarded: false }
   }
@@ -19,17 +20,6 @@ pub fn inspect(bytes: [u8], score_header: Str) -> Facts {
   score = if is_whole { read_score(message.headers, score_header) } else { Reading.unchecked }
   Facts { id, score, is_forwarded }
 }
-
-// Returns the ID without its angle brackets, which some senders leave out.
-fn message_id(headers: mime.Headers) -> Text? {
-  // This decodes bytes that aren't UTF-8, all of which parse_message_ids would read as one
-  // character.
-  value = try headers.get_text("message-id")
-  id: Text = mime.parse_message_ids(value).first() else value.trim_chars(id_padding)
-  if id.is_empty() { none } else { id }
-}
-
-const id_padding = ascii_set("<> \t")
 
 // Each delivery adds its fields at the top, so the first one is the latest filter's.
 fn read_score(headers: mime.Headers, name: Str) -> Reading {

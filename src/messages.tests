@@ -37,6 +37,10 @@ test "a comment isn't part of a Message-ID that has no brackets" {
   expect facts("Message-ID: <> (added by postmaster)\n\n").id is none
 }
 
+test "a parenthesis that's never closed is part of the Message-ID" {
+  expect facts("Message-ID: {each("<a(@x>", "a(@x")}\n\n").id == "a(@x"
+}
+
 test "an empty Message-ID is none" {
   expect facts(each("To: a@x\n\n", "Message-ID:\n\n", "Message-ID: <>\n\n")).id is none
 }
