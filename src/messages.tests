@@ -27,6 +27,11 @@ test "a value that isn't a usable number is kept for the report" {
   expect facts("X-Spam-Score: 1e400\n\n").score == :too_large("1e400")
 }
 
+test "text after a score's comment isn't hidden by a later parenthesis" {
+  value = "5.2 (*****) [Tag at 5.00] SPF(pass:0)"
+  expect facts("X-Spam-Score: {value}\n\n").score == :not_a_number(value)
+}
+
 test "a Message-ID is the same however its field is laid out" {
   value = each("<a@X>", "\n <a@X>", "<a@X> (added by postmaster)", "a@X", "<a@X")
   expect facts("Message-Id: {value}\n\n").id == "a@X"
