@@ -32,6 +32,30 @@ test "text after a score's comment isn't hidden by a later parenthesis" {
   expect facts("X-Spam-Score: {value}\n\n").score == :not_a_number(value)
 }
 
+type Trailer = comment | nested_comment | word | unclosed | unopened
+
+table Trailer.text(self) -> Str {
+  :comment        => "(+++)"
+  :nested_comment => "(a (b) c)"
+  :word           => "points"
+  :unclosed       => "(("
+  :unopened       => "x)"
+}
+
+test "a score is a number with nothing after it but one comment" (
+  number: i8,
+  first: Trailer,
+  rest: List<Trailer>,
+) {
+  value = "{number} {first.text()}{rest.map(piece => " {piece.text()}").join("")}"
+  score = facts("X-Spam-Score: {value}\n\n").score
+  if first is :comment | :nested_comment and rest.is_empty() {
+    expect score == scored("{number}")
+  } else if first != :unclosed or not rest.has(:unopened) {  // Those two could make a comment.
+    expect score == :not_a_number(value)
+  }
+}
+
 test "a Message-ID is the same however its field is laid out" {
   value = each("<a@X>", "\n <a@X>", "<a@X> (added by postmaster)", "a@X", "<a@X")
   expect facts("Message-Id: {value}\n\n").id == "a@X"
