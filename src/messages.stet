@@ -37,5 +37,13 @@ fn read_score(headers: mime.Headers, name: Str) -> Reading {
 
 // Exim writes a score with a comment after it, as in "7.3 (+++++++)".
 fn without_comment(value: Str) -> Str {
-  if value.ends_with(")") { value.cut('(').0.trim() } else { value }
+  (number, some(rest)) = value.cut('(') else return value
+  var depth = 1
+  for byte in rest.bytes {
+    if depth == 0 { return value }  // Something follows the comment.
+    if byte == '(' { depth += 1 }
+    if byte == ')' { depth -= 1 }
+  }
+
+  if depth == 0 { number.trim() } else { value }
 }
