@@ -149,6 +149,10 @@ test "a quoted sender is found in HTML and in encoded text" {
   expect is_forward("Subject: Fwd: Offer\nContent-Transfer-Encoding: base64\n\nRnJvbTogYUB4\n")
 }
 
+test "French Outlook's forward is known by its HTML" {
+  expect is_forward("Subject: TR: Offre\nContent-Type: text/html\n\n<b>De&nbsp;:</b> a@x\n")
+}
+
 test "a subject of half a million tags is read in one pass" {
   expect is_forward("Subject: {each("[]", "()", "*a* ").repeat(500_000)}Fwd: Offer\n\n{original}")
 }
