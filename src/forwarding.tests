@@ -153,6 +153,44 @@ test "French Outlook's forward is known by its HTML" {
   expect is_forward("Subject: TR: Offre\nContent-Type: text/html\n\n<b>De&nbsp;:</b> a@x\n")
 }
 
+type Gap = nothing | space | no_break | narrow_no_break
+
+table Gap.text(self) -> Str {
+  :nothing         => ""
+  :space           => " "
+  :no_break        => "\u{a0}"
+  :narrow_no_break => "\u{202f}"
+}
+
+type Sender = from | von | de | da | van
+type Markup = plain | html | split_by_tag | references
+
+fn Markup.part(self, word: Str, colon: Str) -> Text {
+  body = match self {
+    :plain => return "Content-Type: text/plain; charset=utf-8\n\n{word}{colon} a@x\n"
+    :html => "<b>{word}{colon}</b>"
+    :split_by_tag => "<b>{word}</b><span>{colon}</span>"
+    :references => "{word}{colon}".char_list().map(char => "&#{Int(char)};").join("")
+  }
+
+  "Content-Type: text/html; charset=utf-8\n\n<p>{body} a@x</p>\n"
+}
+
+test "a quoted sender counts however it's spaced and marked up, in any version of the text" (
+  sender: Sender,
+  markup: Markup,
+  gaps: (Gap, Gap, Gap),
+  is_quoted: Bool,
+) {
+  word = if is_quoted { sender.name[..1].upper_ascii() + sender.name[1..] } else { "Price" }
+  part = markup.part(word, "{gaps.0.text()}:")
+  stub = "Content-Type: text/plain\n\nThis message is in HTML."
+  versions = "Content-Type: multipart/alternative; boundary=c\n\n--c\n{stub}\n--c\n{part}\n--c--\n"
+  body = if markup == :plain { part } else { each(part, versions) }
+  subject = "Subject: [EXT]{gaps.1.text()}TR{gaps.2.text()}: Offre\n"
+  expect is_forward(subject + each(body, carrying(body))) == is_quoted
+}
+
 test "a subject of half a million tags is read in one pass" {
   expect is_forward("Subject: {each("[]", "()", "*a* ").repeat(500_000)}Fwd: Offer\n\n{original}")
 }
