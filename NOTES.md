@@ -38,7 +38,8 @@
 - So is one with a Resent- or X-Forwarded-Message-Id header, or with both a forward's subject and
   "From:" in its text. That's a subject such as `Fwd: x`, `Fw: x`, `[Fwd: x]`, `x (fwd)` or
   `[ann@example.org: x]`. Tags before it, such as `[SPAM]`, `*** SPAM ***` or `EXT:`, are ignored.
-  The German, French, Spanish, Portuguese, Italian and Dutch for Fwd: and From: count too.
+  The German, French, Spanish, Portuguese, Italian and Dutch for Fwd: and From: count too, and so
+  does any version of the text, with HTML read as it's shown.
 - SpamAssassin's report, which has the flagged mail attached, is a forward only if that mail is.
 - A message with over 10,000 parts, over 100 levels of them or a boundary too long for a line can't
   be checked for a forward, so it's reported and left out. So is one inside more than 4 SpamAssassin

@@ -1,5 +1,6 @@
 // Recognizes forwarded copies. The filter scored such a message when it was passed on, or on the
 // original's way to someone else, so its score doesn't belong with the label.
+import html
 import system
 import extra/mime
 
@@ -75,16 +76,33 @@ fn has_forwarding_field(headers: mime.Headers) -> Bool {
 
 // These are in English, German, French, Spanish, Portuguese, Italian and Dutch.
 const forward_words: List<Text> = ["fwd", "fw", "wg", "tr", "rv", "enc", "i", "doorst"]
-const sender_labels: List<Text> = ["From:", "Von:", "De:", "De :", "De\u{a0}:", "Da:", "Van:"]
+const sender_labels: List<Text> = ["From:", "Von:", "De:", "Da:", "Van:"]
 
 // The subject isn't enough, since spam often puts "Fwd:" on a message of its own.
 fn is_forwarded_inline(message: mime.Part) -> Bool {
   subject = message.headers.get_text("subject") else return false
-  is_forward_subject(subject.lower_ascii()) and message.body_parts("text/plain").any(part => {
-    text = part.text_lossy()
-    sender_labels.any(label => text.contains(label))
-  })
+  is_forward_subject(with_plain_spaces(subject).lower_ascii())
+    and (message.body_parts("text/plain").any(part => quotes_sender(part))
+      or message.body_parts("text/html").any(part => quotes_sender(part)))
 }
+
+fn quotes_sender(part: mime.Part) -> Bool {
+  source = part.text_lossy()
+  shown = if part.headers.content_type() == "text/html" { without_markup(source) } else { source }
+  text = with_plain_spaces(shown).replace(" :", ":")  // French puts a space before a colon.
+  sender_labels.any(label => text.contains(label))
+}
+
+fn without_markup(source: Str) -> Text {
+  var text = "", page = html.tokenizer(source)
+  while page.next() is some(token) {
+    if token is :text(piece) { text.add(piece) }
+  }
+
+  text
+}
+
+fn with_plain_spaces(text: Str) -> Text { text.replace("\u{a0}", " ").replace("\u{202f}", " ") }
 
 fn is_forward_subject(subject: Str) -> Bool {
   var rest = subject.trim()
