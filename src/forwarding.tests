@@ -74,6 +74,11 @@ test "winmail.dat makes a forward only if there's a message in it" {
   expect is_forward(carrying(header + "eJ8+IgEABwMCAAAAAADAAAAAAAAARnifPiI="))
 }
 
+test "winmail.dat is opened even if it's sent as plain bytes" {
+  header = "Content-Type: application/octet-stream; name=winmail.dat\n{base64_header}\n"
+  expect is_forward(carrying(header + "eJ8+IgEABwMCAAAAAADAAAAAAAAARnifPiI="))
+}
+
 test "a redirected message is a forward" {
   expect is_forward("{each("Resent-From: b@x", "RESENT-Message-ID: <b@x>")}\n{original}")
 }
