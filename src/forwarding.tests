@@ -79,6 +79,41 @@ test "winmail.dat is opened even if it's sent as plain bytes" {
   expect is_forward(carrying(header + "eJ8+IgEABwMCAAAAAADAAAAAAAAARnifPiI="))
 }
 
+table File       | file_name: Str | holds_mail: Bool {
+  eml            | "offer.eml"    | true
+  msg            | "OFFER.MSG"    | true
+  packed_mail    | "WINMAIL.DAT"  | true
+  packed_picture | "winmail.dat"  | false
+  pdf            | "offer.pdf"    | false
+}
+
+type Naming = name | filename | in_sections | unknown_charset | uuencoded
+
+fn File.part(self, naming: Naming) -> Text {
+  (base64, uuencoded) = if self == :packed_mail {
+    ("eJ8+IgEABwMCAAAAAADAAAAAAAAARnifPiI=", ":>)\\^(@$ !P,\"      #         1GB?/B( ")
+  } else {
+    ("eJ8+IgEA", "&>)\\^(@$ ")
+  }
+
+  name = @file_name
+  naming_header = match naming {
+    :name => "; name={name}"
+    :filename => "\nContent-Disposition: inline; filename=\"{name}\""
+    :in_sections => "; name*0={name[..name.size - 2]}; name*1={name[name.size - 2..]}"
+    :unknown_charset => "\nContent-Disposition: attachment; filename*=x-unknown''{name}"
+    :uuencoded => return "\nSee this\nbegin 644 {name}\n{uuencoded.replace(" ", "`")}\n`\nend\n"
+  }
+
+  "{base64_header}Content-Type: application/octet-stream{naming_header}\n\n{base64}"
+}
+
+test "a file makes a forward if it holds mail, however it's named" {
+  file = each(File.all)
+  part = file.part(each(Naming.all))
+  expect is_forward(each(part, carrying(part), carrying(carrying(part, "c")))) == file.holds_mail
+}
+
 test "a redirected message is a forward" {
   expect is_forward("{each("Resent-From: b@x", "RESENT-Message-ID: <b@x>")}\n{original}")
 }
