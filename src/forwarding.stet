@@ -47,12 +47,23 @@ fn is_forwarded_attachment(attachment: mime.Part) -> Bool {
     return attachment.parts.any(original => is_forwarded(original))  // mime.Limits bounds this.
   }
 
-  headers.content_type() is "message/rfc822" | "message/global" | "application/vnd.ms-outlook"
-      | "application/mbox"
-    or is_saved_mail(headers.param_lossy("content-disposition", "filename"))
-    or is_saved_mail(headers.param_lossy("content-type", "name"))
-    or (headers.content_type() is "application/ms-tnef" | "application/vnd.ms-tnef"
-      and attachment.decoded_body_lossy().contains(tnef_message_mark))
+  kind = headers.content_type()
+  names = [
+    file_name(headers, "content-disposition", "filename"),
+    file_name(headers, "content-type", "name"),
+  ]
+
+  is_tnef = kind is "application/ms-tnef" | "application/vnd.ms-tnef" or names.has("winmail.dat")
+  kind is "message/rfc822" | "message/global" | "application/vnd.ms-outlook" | "application/mbox"
+    or names.any(name => is_saved_mail(name))
+    or (is_tnef and attachment.decoded_body_lossy().contains(tnef_message_mark))
+}
+
+// Returns the name in lower case, or "". One in an unknown charset is left undecoded, since its
+// extension can still be read.
+fn file_name(headers: mime.Headers, field: Str, param: Str) -> Text {
+  sections = headers.params(field).filter(((key, _)) => key.cut('*').0 == param)
+  sections.map(((_, value)) => value).join("").trim().lower_ascii()
 }
 
 // Outlook packs a rich-text message's attachments into winmail.dat, where each one that's a message
@@ -60,10 +71,9 @@ fn is_forwarded_attachment(attachment: mime.Part) -> Bool {
 const tnef_message_mark: [u8; 16] = [7, 3, 2, 0, 0, 0, 0, 0, 0xc0, 0, 0, 0, 0, 0, 0, 0x46]
 
 // Mail programs often send a saved message as application/octet-stream, so only its name tells.
-fn is_saved_mail(file_name: Text?) -> Bool {
-  name = file_name else return false
+fn is_saved_mail(name: Str) -> Bool {
   extension = name.cut_last('.').1 else return false
-  extension.trim().lower_ascii() is "eml" | "emlx" | "msg" | "mbox"
+  extension.trim() is "eml" | "emlx" | "msg" | "mbox"
 }
 
 // Thunderbird adds X-Forwarded-Message-Id to a forward, whatever its subject has been changed to.
