@@ -68,6 +68,27 @@ test "the mail inside a report is read even if it's encoded, or is sent as text"
   expect is_forward(carrying(part)) == expected
 }
 
+const flagged_text_header = "Content-Type: text/plain; x-spam-type=original\n\n"
+
+test "a report's own text doesn't make a forward of spam that only says Fwd:" {
+  subject = "Subject: Fwd: Offer\n"
+  spam = subject + original
+  expect not is_forward(spam)
+  expect not is_forward(subject + carrying(flagged_text_header + spam))
+  expect not is_forward(
+    subject + carrying(report_header + spam).replace("See this", "2.0 From: has many numbers")
+  )
+}
+
+test "a forward is found in a report that a mailing list has wrapped" {
+  forward = carrying("Content-Type: message/rfc822\n\n{original}", "d")
+  expect is_forward(carrying(carrying(flagged_text_header + forward, "c")))
+}
+
+test "flagged mail that someone takes from a report and sends on is a forward" {
+  expect is_forward("Message-ID: <b@x>\n" + carrying(report_header + original))
+}
+
 test "winmail.dat makes a forward only if there's a message in it" {
   header = "Content-Type: application/ms-tnef; name=winmail.dat\n{base64_header}\n"
   expect not is_forward(carrying(header + "eJ8+IgEA"))
