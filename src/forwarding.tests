@@ -89,6 +89,44 @@ test "flagged mail that someone takes from a report and sends on is a forward" {
   expect is_forward("Message-ID: <b@x>\n" + carrying(report_header + original))
 }
 
+type Report = attached | encoded | inline_text | attached_text
+
+fn Report.of(self, mail: Str, boundary: Str) -> Text {
+  part = match self {
+    :attached => report_header + mail
+    :encoded => base64_header + report_header + codec.base64(mail)
+    :inline_text => flagged_text_header + mail
+    :attached_text => "Content-Disposition: attachment\n{flagged_text_header}{mail}"
+  }
+
+  carrying(part, boundary).replace_first("See this", "2.0 From: has many numbers")
+}
+
+type Content = own_text | quoted_mail | attached_mail
+type Reports = List<(Report, Bool)> where it.size <= 4
+
+test "reports around a message never change whether it's a forward" (
+  content: Content,
+  says_forward: Bool,
+  reports: Reports,
+) {
+  // SpamAssassin copies these to its report.
+  header = "Message-ID: <m@x>\nFrom: m@x\nSubject: {if says_forward { "Fwd: " } else { "" }}Hi\n"
+  var mail = header + match content {
+    :own_text => "\nBuy now\n"
+    :quoted_mail => "\n{original}"
+    :attached_mail => carrying("Content-Type: message/rfc822\n\n{original}")
+  }
+
+  for level, (report, is_wrapped) in reports {
+    body = report.of(mail, "r{level}")
+    mail = header + if is_wrapped { carrying(body, "w{level}") } else { body }
+  }
+
+  expect is_forward(mail)
+    == (content == :attached_mail or (content == :quoted_mail and says_forward))
+}
+
 test "winmail.dat makes a forward only if there's a message in it" {
   header = "Content-Type: application/ms-tnef; name=winmail.dat\n{base64_header}\n"
   expect not is_forward(carrying(header + "eJ8+IgEA"))
