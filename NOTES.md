@@ -40,7 +40,9 @@
   `[ann@example.org: x]`. Tags before it, such as `[SPAM]`, `*** SPAM ***` or `EXT:`, are ignored.
   The German, French, Spanish, Portuguese, Italian and Dutch for Fwd: and From: count too, and so
   does any version of the text, with HTML read as it's shown.
-- SpamAssassin's report, which has the flagged mail attached, is a forward only if that mail is.
+- SpamAssassin's report, which has the flagged mail attached, is a forward only if that mail is,
+  whatever its own text says. But flagged mail that's attached under another Message-ID has been
+  sent on, so that's a forward.
 - A message with over 10,000 parts, over 100 levels of them or a boundary too long for a line can't
   be checked for a forward, so it's reported and left out. So is one inside more than 4 SpamAssassin
   reports that encode it or hold it as text. Other malformed mail is read leniently.

@@ -3,6 +3,7 @@
 import html
 import system
 import extra/mime
+import ./message_ids
 
 // Returns the message, and whether all its parts were read. Spam is often malformed, so what can be
 // read of a malformed message is used.
@@ -13,40 +14,57 @@ pub fn parse(bytes: [u8]) -> (mime.Part, Bool) {
 
 // Fails with TooDeep if SpamAssassin has wrapped a message that can't be read in full.
 pub fn is_forwarded(message: mime.Part) -> Bool {
-  message.attachments().any(part => is_forwarded_attachment(part))
-    or message.parts.any(part => is_flagged_text(part.headers) and unwraps_to_forward(part))
-    or has_forwarding_field(message.headers)
-    or is_forwarded_inline(message)
+  if has_forwarding_field(message.headers) { return true }
+  if message.attachments().any(part => not is_flagged_mail(part) and is_attached_mail(part)) {
+    return true
+  }
+
+  // A report has the flagged mail's subject, and its own text may well say "From:".
+  flagged = leaves(message).filter(part => is_flagged_mail(part))
+  if flagged.is_empty() { return is_forwarded_inline(message) }
+  id = message_ids.read(message.headers)
+  flagged.any(part => unwraps_to_forward(part, id))
+}
+
+// Returns the parts that aren't multiparts. An attached message is one part.
+fn leaves(part: mime.Part) -> List<mime.Part> {
+  if part.is_multipart { part.parts.flat_map(inner => leaves(inner)) } else { [part] }
 }
 
 // SpamAssassin attaches the mail that it flags to its own report. That's still one delivery, and
 // leaving it out would lose most of the high scores.
-fn is_flagged_mail(headers: mime.Headers) -> Bool {
-  headers.param_lossy("content-type", "x-spam-type") == "original"
+fn is_flagged_mail(part: mime.Part) -> Bool {
+  part.headers.param_lossy("content-type", "x-spam-type") == "original"
 }
 
-// With `report_safe 2`, the flagged mail is plain text, and so isn't among the attachments.
-fn is_flagged_text(headers: mime.Headers) -> Bool {
-  is_flagged_mail(headers) and headers.content_type() == "text/plain"
+fn unwraps_to_forward(flagged: mime.Part, report_id: Text?) -> Bool {
+  headers = flagged.headers
+  if headers.content_type() == "text/plain" or headers.transfer_encoding() != :identity {
+    return decodes_to_forward(flagged, report_id)
+  }
+
+  flagged.parts.any(original => is_other_delivery(original, report_id))  // mime.Limits bounds this.
 }
 
-// This is for flagged mail that's encoded or is sent as text, whose parts haven't been read yet.
-fn unwraps_to_forward(flagged: mime.Part) -> Bool {
+// This is for flagged mail whose parts haven't been read yet: it's encoded, or `report_safe 2` has
+// sent it as text.
+fn decodes_to_forward(flagged: mime.Part, report_id: Text?) -> Bool {
   max_depth 4  // Each level holds a copy of the mail.
 
   bytes = flagged.decoded_body_lossy()
   (original, is_whole) = parse(bytes)
   if not is_whole { fail TooDeep {} }
-  is_forwarded(original)
+  is_other_delivery(original, report_id)
 }
 
-fn is_forwarded_attachment(attachment: mime.Part) -> Bool {
-  headers = attachment.headers
-  if is_flagged_mail(headers) {
-    if headers.transfer_encoding() != :identity { return unwraps_to_forward(attachment) }
-    return attachment.parts.any(original => is_forwarded(original))  // mime.Limits bounds this.
-  }
+// A report has the flagged mail's Message-ID. Under another ID, someone has sent that mail on.
+fn is_other_delivery(original: mime.Part, report_id: Text?) -> Bool {
+  (report_id is some(outer) and message_ids.read(original.headers) is some(id) and id != outer)
+    or is_forwarded(original)
+}
 
+fn is_attached_mail(attachment: mime.Part) -> Bool {
+  headers = attachment.headers
   kind = headers.content_type()
   names = [
     file_name(headers, "content-disposition", "filename"),
