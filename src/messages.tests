@@ -154,3 +154,14 @@ test "damaged mail doesn't crash or hang the program" (position: u16, new_byte: 
     () => inspect(input, "X-Spam-Score"),
   )
 }
+
+fn facts_within(text: Str, memory: Size) -> Facts {
+  tasks.isolated(limits: tasks.Limits { cpu: :total(30s), memory }, () => facts(text))
+}
+
+const uuencoded_file = "text\nbegin 644 a.zip\n#86)C\n`\nend\n"
+
+test "a long header isn't copied for each uuencoded file" {
+  mail = "X-Spam-Score: 7\nTo: {"a@x,".repeat(12_000)}\n\n{uuencoded_file.repeat(10_000)}"
+  expect facts_within(mail, 100 << 20).score == scored("7")
+}
