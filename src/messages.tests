@@ -165,3 +165,19 @@ test "a long header isn't copied for each uuencoded file" {
   mail = "X-Spam-Score: 7\nTo: {"a@x,".repeat(12_000)}\n\n{uuencoded_file.repeat(10_000)}"
   expect facts_within(mail, 100 << 20).score == scored("7")
 }
+
+test "a message takes memory in proportion to its size, whatever it repeats" {
+  long_field = "To: {"a@x,".repeat(12_000)}\n"
+  layout = each(
+    "\n",
+    "Content-Type: text/html\n\n",
+    "Content-Type: multipart/alternative; boundary=b\n\n--b\n{long_field}\n",
+    "Content-Type: message/rfc822; x-spam-type=original\n\n{long_field}\n",
+    "Content-Type: text/plain; x-spam-type=original\n\n{long_field}\n",
+  )
+
+  piece = each(uuencoded_file, "begin 644 a\n", "--b\n\ntext\n", "<b>&amp;</b>\n")
+  mail = "X-Spam-Score: 7\nSubject: Fwd: Offer\n{long_field}{layout}{piece.repeat(5_000)}"
+  expect facts_within(mail, 200 * mail.size)
+    == Facts { id: none, score: scored("7"), is_forwarded: false }
+}
