@@ -14,19 +14,20 @@ pub fn parse(bytes: [u8]) -> (mime.Part, Bool) {
 
 // Fails with TooDeep if SpamAssassin has wrapped a message that can't be read in full.
 pub fn is_forwarded(message: mime.Part) -> Bool {
-  if has_forwarding_field(message.headers) { return true }
-  if message.attachments().any(part => not is_flagged_mail(part) and is_attached_mail(part)) {
-    return true
-  }
+  parts = leaves(message)
+  if has_forwarding_field(message.headers) or parts.any(part => carries_mail(part)) { return true }
 
   // A report has the flagged mail's subject, and its own text may well say "From:".
-  flagged = leaves(message).filter(part => is_flagged_mail(part))
-  if flagged.is_empty() { return is_forwarded_inline(message) }
+  flagged = parts.filter(part => is_flagged_mail(part))
+  if flagged.is_empty() { return is_forwarded_inline(message.headers, parts) }
   id = message_ids.read(message.headers)
   flagged.any(part => unwraps_to_forward(part, id))
 }
 
 // Returns the parts that aren't multiparts. An attached message is one part.
+//
+// mime's `attachments` and `body_parts` won't do. They copy a text's header for each uuencoded file
+// in it, so one message can take gigabytes.
 fn leaves(part: mime.Part) -> List<mime.Part> {
   if part.is_multipart { part.parts.flat_map(inner => leaves(inner)) } else { [part] }
 }
@@ -61,6 +62,18 @@ fn decodes_to_forward(flagged: mime.Part, report_id: Text?) -> Bool {
 fn is_other_delivery(original: mime.Part, report_id: Text?) -> Bool {
   (report_id is some(outer) and message_ids.read(original.headers) is some(id) and id != outer)
     or is_forwarded(original)
+}
+
+fn carries_mail(part: mime.Part) -> Bool {
+  not is_flagged_mail(part) and (is_attached_mail(part) or has_uuencoded_mail(part))
+}
+
+fn has_uuencoded_mail(part: mime.Part) -> Bool {
+  if part.headers.content_type() != "text/plain" { return false }
+  text = part.decoded_body_lossy()
+  if not text.contains("begin") { return false }
+  without_header = concat(["\n", text])
+  parse(without_header).0.attachments().any(file => is_attached_mail(file))
 }
 
 fn is_attached_mail(attachment: mime.Part) -> Bool {
@@ -107,11 +120,19 @@ const forward_words: List<Text> = ["fwd", "fw", "wg", "tr", "rv", "enc", "i", "d
 const sender_labels: List<Text> = ["From:", "Von:", "De:", "Da:", "Van:"]
 
 // The subject isn't enough, since spam often puts "Fwd:" on a message of its own.
-fn is_forwarded_inline(message: mime.Part) -> Bool {
-  subject = message.headers.get_text("subject") else return false
-  is_forward_subject(with_plain_spaces(subject).lower_ascii())
-    and (message.body_parts("text/plain").any(part => quotes_sender(part))
-      or message.body_parts("text/html").any(part => quotes_sender(part)))
+fn is_forwarded_inline(headers: mime.Headers, parts: [mime.Part]) -> Bool {
+  subject = headers.get_text("subject") else return false
+  is_forward_subject(with_plain_spaces(subject).lower_ascii()) and any at in 0..parts.size {
+    is_own_text(parts[at].headers, at) and quotes_sender(parts[at])
+  }
+}
+
+// Text with a file name is a file, unless it comes first.
+fn is_own_text(headers: mime.Headers, position: Size) -> Bool {
+  disposition = headers.get("content-disposition") else []
+  headers.content_type() is "text/plain" | "text/html"
+    and not disposition.lower_ascii().starts_with("attachment")
+    and (position == 0 or headers.file_name() is none)
 }
 
 fn quotes_sender(part: mime.Part) -> Bool {

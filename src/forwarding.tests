@@ -197,6 +197,13 @@ test "an inline forward needs both the subject and a quoted sender" {
   expect not is_forward("Subject: Re: {subject}\n\n--- Original message ---\n{original}")
 }
 
+test "a sender in an attached file isn't quoted" {
+  as_file = each("\nContent-Disposition: Attachment", "; name=a.txt")
+  file = "Content-Type: text/{each("plain", "html")}{as_file}\n\nFrom: a@x\n"
+  expect not is_forward("Subject: Fwd: Offer\n" + carrying(file))
+  expect is_forward("Subject: Fwd: Offer\nContent-Type: text/plain; name=a.txt\n\nFrom: a@x\n")
+}
+
 test "tags before a subject neither hide a forward nor make one" {
   tags = [
     "",
