@@ -5,10 +5,30 @@
   another message, attached or quoted in its text, or that was redirected. The whole message is left
   out, and what it carries is never read as an example. The original still counts if it's in a
   folder itself. A quoted forward is missed if its subject has no mark that's listed below and it
-  has no forwarding header.
+  has no forwarding header. So `Fwd[2]: x`, `[Fwd] x` and `POSSIBLE SPAM: Fwd: x` are missed. Going
+  by "From:" alone would catch them, but would drop many replies too.
+- **Is mail that a list or a rule passed on a forward?** A list that adds Resent- headers has all its
+  posts left out, which thins the wanted mail. Mail that a rule passed on with only X-Forwarded-To or
+  X-Forwarded-For is used. Either could go the other way.
+- **Should a redirected copy make a conflict?** It keeps the original's Message-ID, so spam that a
+  user redirects to the administrator's inbox is a conflict, and gives no example. The alternative is
+  to drop forwards before looking for conflicts.
 - **Should a mark of deletion be trusted?** A sender can write `X-Status: D` too, and if the mail
   program keeps it, that message is only counted as deleted. Ignoring the mark would turn each moved
-  message into a conflict, so it's trusted.
+  message into a conflict, so it's trusted. So is an X-IMAP header on a file's first message, if that
+  has no score.
+- **Which of two score headers is the filter's?** The top one is taken. If the filter adds its own at
+  the bottom and doesn't remove a sender's, the sender chooses the score. Such messages could be
+  reported and left out, but so would all mail that has passed two filters.
+- **Should a score be read out of a longer value?** `Yes, score=7.3` and `5.2 (*****) RULE_A` are
+  reported as not numbers, so a filter that only writes those can't be calibrated.
+- **Should Content-Length be trusted?** Mutt and Dovecot need it to mark where a message ends. But if
+  a mail program keeps a sender's own, and that ends just where a later message does, the messages
+  between are lost without a word. Ignoring it would split Mutt's and Dovecot's messages at any
+  quoted separator line. It's trusted, and an option could turn that off.
+- **Should a damaged folder be refused?** It's read as far as it goes, with no warning. A file that's
+  cut off inside the score `15.5` gives the score 1 or 15, and a message after a separator with no
+  date or address, such as `From root`, becomes part of the one before it.
 - **What about a message with no Message-ID?** It can't be checked for repeats or conflicts, so it's
   reported and left out.
 - **Which score counts when copies of one Message-ID differ?** That of the first usable copy, in the
@@ -27,11 +47,10 @@
 
 ## Other rules
 - A score is the header's whole value, such as `7`, `-0.25` or `1.5e-7`, with at most a comment in
-  parentheses after it. So `Yes, score=7.3` isn't a number. If the header is repeated, the top one
-  counts.
+  parentheses after it. If the header is repeated, the top one counts.
 - A score's digits past the 18th decimal place are dropped, and one with more than 19 digits before
   the point is reported as too large.
-- Message-IDs are compared with their case, and without their angle brackets or comments.
+- Message-IDs are compared with their case, and without their angle brackets, spaces or comments.
 - A copy that's forwarded or has no usable score still makes a conflict.
 - A message is a forward if it has an attached message (so bounces and digests are too), including
   one in Outlook's formats or a file named .eml, .emlx, .msg or .mbox.

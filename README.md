@@ -88,11 +88,11 @@ Of the report:
   before they're laid out as tables.
 - The counts for the summary's rows add up to the number of messages read.
 - The report's text has a line for each message that's a forward, has no Message-ID, or has a score
-  that's missing or unusable, and for each copy of a conflicted Message-ID. What those lines say is
-  only tested.
+  that's missing or unusable, and for each copy of a conflicted Message-ID. The proof stops at the
+  function that words a line, so that the line names the message and its reason is only tested.
 
 ## What's only tested
-- Reading the command line, the folders, the headers and the scores.
+- Reading the command line, the folders, the headers, the scores and the marks of deletion.
 - Recognizing forwards. A forward's score is kept out of the fit only if it's recognized, by the
   signs that NOTES.md lists. All the mail in the tests is made up.
 - The 95% intervals, and the scores that are printed as the ends of rows and bands.
