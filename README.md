@@ -59,6 +59,17 @@ The probabilities reflect the mix of spam and wanted mail in the folders that yo
 default. The exit code is 0 after a fit, 1 if no message could be used, 2 for a wrong command line
 or a folder that can't be read, and 3 if the output couldn't be written.
 
+## What could mislead you
+- **Missed forwards.** A forward that only quotes the original is known by its subject, such as
+  `Fwd: x`. With another mark, such as `[Fwd] x`, it's used as an example, and so is mail that a rule
+  passed on with only X-Forwarded-To. Their scores belong to a different delivery.
+- **Forged headers.** The top score header counts, so a sender chooses the score if your filter adds
+  its own below theirs. If your mail program keeps a sender's headers, `X-Status: D` gets that
+  message counted as deleted, and a false Content-Length can hide the messages after it.
+- **Damaged folders.** A folder that's cut off or damaged is read as far as it goes, with no warning.
+  Messages can go missing, and a score of `15.5` can be cut to 1. Compare `messages read` with your
+  mail program's count.
+
 ## What's proved
 The proofs start from what was read of each message that isn't marked as deleted: its Message-ID,
 its score, its label and whether it's a forward. Apart from the fit's and the rounding's, they don't
