@@ -111,19 +111,3 @@ fn fitted_probability(steps: [Step], score: Score) -> i128 {
   step = steps[steps.partition_point(each => each.high < score)]
   (fitted_scale * step.spam + step.size - 1) / step.size
 }
-
-const z = 1.959963984540054  // 95% of a normal distribution is within this many deviations.
-
-// Returns Wilson's 95% interval for the band's true spam rate. Unlike the normal approximation, it
-// stays honest for a band that has few examples, or only one label.
-pub fn Band.interval(self) -> (F64, F64) {
-  (lower_bound(@spam, @size), 1.0 - lower_bound(@size - @spam, @size))
-}
-
-fn lower_bound(count: Size, size: Size) -> F64 {
-  if count == 0 { return 0.0 }  // The formula could round to just below 0.
-  hits = F64(count)
-  trials = F64(size)
-  spread = z * (hits * (trials - hits) / trials + z * z / 4.0).sqrt()
-  (hits + z * z / 2.0 - spread) / (trials + z * z)
-}

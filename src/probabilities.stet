@@ -64,3 +64,24 @@ pub proof fn printing_keeps_order(
     rounding_keeps_order(a, low_part, low_whole, b, high_part, high_whole)
   }
 }
+
+const z = 1.959963984540054  // 95% of a normal distribution is within this many deviations.
+
+// Returns Wilson's 95% interval for the true rate behind `part / whole`. Unlike the normal
+// approximation, it stays honest for few examples, or for a share of 0 or 1.
+fn interval(part: Size, whole: Size) -> (F64, F64) {
+  (lower_bound(part, whole), 1.0 - lower_bound(whole - part, whole))
+}
+
+pub fn interval_text(part: Size, whole: Size) -> Text {
+  (low, high) = interval(part, whole)
+  "{low.to_fixed(4)} to {high.to_fixed(4)}"
+}
+
+fn lower_bound(count: Size, size: Size) -> F64 {
+  if count == 0 { return 0.0 }  // The formula could round to just below 0.
+  hits = F64(count)
+  trials = F64(size)
+  spread = z * (hits * (trials - hits) / trials + z * z / 4.0).sqrt()
+  (hits + z * z / 2.0 - spread) / (trials + z * z)
+}

@@ -158,7 +158,6 @@ fn reliability_rows(measured: [Band]) -> List<List<Text>> {
 
   var rows = List<List<Text>>()
   for band in measured {
-    (low, high) = band.interval()
     rows.push([
       "{band.low}",
       "{band.high}",
@@ -166,7 +165,7 @@ fn reliability_rows(measured: [Band]) -> List<List<Text>> {
       "{band.spam}",
       band.mean_fitted.text(),
       probabilities.text(band.spam, band.size),
-      "{low.to_fixed(4)} to {high.to_fixed(4)}",
+      probabilities.interval_text(band.spam, band.size),
     ])
   }
 
