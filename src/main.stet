@@ -8,12 +8,14 @@ import ./isotonic
 import ./report
 import ./scores
 import ./selection { Label }
+import ./thresholds { Question }
 
 // Works out what a mail filter's scores mean, from saved folders of spam and wanted mail.
 data Options {
   folders: List<Folder>,
   header: HeaderName = "X-Spam-Score",   // the header that holds the score
   band_width: bands.Width = scores.one,  // the width of a score band
+  questions: List<Question>,
 }
   where folders.any(folder => folder is :spam(_)), "--spam is needed",
     folders.any(folder => folder is :wanted(_)), "--wanted is needed",
@@ -72,10 +74,15 @@ fn main() -> u8 {
   examples = chosen.examples.values()
   steps = isotonic.fit(examples)
   measured = bands.measure(examples, steps, options.band_width)
-  io.with_stdout(print => print(report.render(mail, chosen, steps, measured))) catch e {
+  answers = thresholds.answer(options.questions, examples)
+  io.with_stdout(print => print(report.render(mail, chosen, steps, measured, answers))) catch e {
     return io.report(3, "calibrate: the output is incomplete: {e}")
   }
 
   if steps.is_empty() { return io.report(1, "calibrate: no message could be used") }
+  if answers.size < options.questions.size {
+    return io.report(1, "calibrate: a threshold needs both kinds of mail, spam and wanted")
+  }
+
   0
 }

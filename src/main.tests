@@ -407,6 +407,82 @@ test "a message is used unless a mail program's own flags say that it's deleted"
   })
 }
 
+// Returns a folder with these scores, whose Message-IDs are `prefix` and a count from 1.
+fn scoring(prefix: Str, written: Str) -> Text {
+  var folder = ""
+  for at, score in written.words().list() { folder.add(mail("{prefix}{at + 1}@x", score)) }
+  folder
+}
+
+fn with_scores(spam: Str, wanted: Str, scene: fn()) {
+  with_folders(scoring("s", spam), scoring("w", wanted), scene)
+}
+
+// Returns what these options add to the report, and checks that they change nothing else.
+fn added_by(options: Str, folders: Str = both) -> Text {
+  plain = run_command(folders).stdout
+  result = run_command("{folders} {options}")
+  expect (result.exit_code, result.stderr) == (0, "")
+  end_of_reliability =
+    plain.find_bytes("\nConflicts\n") else plain.find_bytes("\nLeft out\n") else plain.size
+  rest = result.stdout.strip_prefix(plain[..end_of_reliability] + "\n")
+    else panic("an earlier section changed in {result.stdout}")
+  rest.strip_suffix(plain[end_of_reliability..])
+    else panic("a later section changed in {result.stdout}")
+}
+
+test "--threshold tries a score in, between, below or above the fitted rows" with scenarios {
+  with_scores("4.1 6.3 7 9.4 12", "-1.2 0.4 1.8 4.6 7.5", () => {
+    tried = "7.50 -1.5 -1.2 7 7.51 12 1e2 7.5".words().map(score => "--threshold {score}")
+    expect added_by(tried.join(" ")) == """
+      Thresholds
+               asked  threshold       probability  lost  lost share      95% interval  missed  missed share
+       threshold 7.5        7.5            0.6667     1      0.2000  0.0362 to 0.6245       3        0.6000
+      threshold -1.5       -1.5  0.0000 to 0.0000     5      1.0000  0.5655 to 1.0000       0        0.0000
+      threshold -1.2       -1.2            0.0000     5      1.0000  0.5655 to 1.0000       0        0.0000
+         threshold 7          7            0.6667     1      0.2000  0.0362 to 0.6245       2        0.4000
+      threshold 7.51       7.51  0.6667 to 1.0000     0      0.0000  0.0000 to 0.4345       3        0.6000
+        threshold 12         12            1.0000     0      0.0000  0.0000 to 0.4345       4        0.8000
+       threshold 100        100  1.0000 to 1.0000     0      0.0000  0.0000 to 0.4345       5        1.0000
+       threshold 7.5        7.5            0.6667     1      0.2000  0.0362 to 0.6245       3        0.6000
+
+      """
+  })
+}
+
+test "beyond the fitted rows, the probability runs to 0 or to 1" with scenarios {
+  with_scores("1", "1", () => {
+    expect rows(run_command("{both} --threshold -.5 --threshold=2"), "Thresholds")[1..] == [
+      "threshold -0.5 -0.5 0.0000 to 0.5000 1 1.0000 0.2065 to 1.0000 0 0.0000",
+      "threshold 2 2 0.5000 to 1.0000 0 0.0000 0.0000 to 0.7935 1 1.0000",
+    ]
+  })
+}
+
+test "a threshold needs both kinds of mail" with scenarios {
+  (spam, wanted) = each(("3 8", "n/a"), ("n/a", "3 8"))
+  with_scores(spam, wanted, () => {
+    expect run_command("{both} --threshold 5") == CommandResult {
+      exit_code: 1,
+      stdout: run_command(both).stdout,
+      stderr: "calibrate: a threshold needs both kinds of mail, spam and wanted\n",
+    }
+  })
+}
+
+test "with no examples, asking for a threshold changes nothing" with scenarios {
+  with_scores("", each("", "n/a"), () => {
+    expect run_command("{both} --threshold 5") == run_command(both)
+  })
+}
+
+test "a wrong value for a threshold's option is refused" with scenarios {
+  with_scores("8", "1", () => {
+    expect run_command("{both} --threshold {each("high", "none", "NaN", "1e19")}")
+      == usage_error("--threshold has to be a number")
+  })
+}
+
 const readme: Str = embed "../README.md"
 const examples = embed "../example/"
 

@@ -6,10 +6,18 @@ import ./folders { Mail }
 import ./isotonic { Step }
 import ./messages { Facts }
 import ./probabilities { FourPlaces, shows, shows_no_fall }
+import ./scores { Score }
 import ./selection { Flaw, Message, Outcome, Selection }
+import ./thresholds { Answer, Question }
 
 // Sections with nothing in them are left out.
-pub fn render(mail: Mail, chosen: Selection, steps: [Step], measured: [Band]) -> Text {
+pub fn render(
+  mail: Mail,
+  chosen: Selection,
+  steps: [Step],
+  measured: [Band],
+  answers: [Answer],
+) -> Text {
   proved require selection.accounts_for(chosen, mail.messages)
   proved require isotonic.is_fit_of(steps, chosen.examples.values())
   proved require bands.are_bands_of(measured, chosen.examples.values(), steps)
@@ -27,6 +35,7 @@ pub fn render(mail: Mail, chosen: Selection, steps: [Step], measured: [Band]) ->
   var text = summary(mail, chosen)
   if not steps.is_empty() { add_section(edit text, calibration(steps)) }
   if not measured.is_empty() { add_section(edit text, reliability(measured)) }
+  if not answers.is_empty() { add_section(edit text, threshold_table(answers, steps)) }
   if not chosen.conflicts.is_empty() {
     add_section(edit text, conflicts(mail.messages, chosen.conflicts))
   }
@@ -179,6 +188,50 @@ spec fn shows_band(row: List<Text>, band: Band) -> Bool {
     and FourPlaces.read(row[4]) == band.mean_fitted
     and shows(row[5], band.spam, band.size)
 }
+
+fn threshold_table(answers: [Answer], steps: [Step]) -> Text {
+  spam = steps.sum(step => step.spam)
+  wanted = steps.sum(step => step.size) - spam
+  var rows: List<List<Text>> = [
+    [
+      "asked", "threshold", "probability", "lost", "lost share", "95% interval", "missed",
+      "missed share",
+    ],
+  ]
+  for answer in answers { rows.push(threshold_row(answer, steps, wanted, spam)) }
+  section("Thresholds", rows, [unicode.Align.right; 8])
+}
+
+fn threshold_row(answer: Answer, steps: [Step], wanted: Size, spam: Size) -> List<Text> {
+  trial = answer.trial
+  [
+    asked(answer.question),
+    "{trial.threshold}",
+    meaning(trial.threshold, steps),
+    "{trial.lost}",
+    probabilities.text(trial.lost, wanted),
+    probabilities.interval_text(trial.lost, wanted),
+    "{trial.missed}",
+    probabilities.text(trial.missed, spam),
+  ]
+}
+
+fn asked(question: Question) -> Text {
+  match question {
+    :threshold(score) => "threshold {score}"
+  }
+}
+
+// Returns the probability of the step that covers the score, or else the range that it lies in.
+fn meaning(score: Score, steps: [Step]) -> Text {
+  at = steps.partition_point(step => step.high < score)
+  if at < steps.size and steps[at].covers(score) { return probability(steps[at]) }
+  below = if at > 0 { probability(steps[at - 1]) } else { "0.0000" }
+  above = if at < steps.size { probability(steps[at]) } else { "1.0000" }
+  "{below} to {above}"
+}
+
+fn probability(step: Step) -> Text { probabilities.text(step.spam, step.size) }
 
 // Lists every copy of each conflicted Message-ID, so that the wrong one can be found and moved.
 fn conflicts(mail: [Message], ids: Set<Text>) -> Text {
