@@ -459,6 +459,29 @@ test "beyond the fitted rows, the probability runs to 0 or to 1" with scenarios 
   })
 }
 
+test "--max-lost misses the least spam within its share, which is compared exactly" with scenarios {
+  with_scores("2 5 7 7.5 9.5 11", "0 0 0 1 1 3 4 7 8 9", () => {
+    shares = "0.3 0.299999999999999999 0 1 0.1".words().map(share => "--max-lost {share}")
+    expect added_by(shares.join(" ")) == """
+      Thresholds
+                              asked  threshold  probability  lost  lost share      95% interval  missed  missed share
+                       max-lost 0.3          5       0.5000     3      0.3000  0.1078 to 0.6032       1        0.1667
+      max-lost 0.299999999999999999        7.5       0.5000     2      0.2000  0.0567 to 0.5098       3        0.5000
+                         max-lost 0        9.5       1.0000     0      0.0000  0.0000 to 0.2775       4        0.6667
+                         max-lost 1          2       0.3333     5      0.5000  0.2366 to 0.7634       0        0.0000
+                       max-lost 0.1        9.5       1.0000     0      0.0000  0.0000 to 0.2775       4        0.6667
+
+      """
+  })
+}
+
+test "flagging nothing wins a tie" with scenarios {
+  with_scores("1", "1 2", () => {
+    expect rows(run_command("{both} --max-lost 0.5"), "Thresholds")[1..]
+      == ["max-lost 0.5 none - 0 0.0000 0.0000 to 0.6576 1 1.0000"]
+  })
+}
+
 test "a threshold needs both kinds of mail" with scenarios {
   (spam, wanted) = each(("3 8", "n/a"), ("n/a", "3 8"))
   with_scores(spam, wanted, () => {
@@ -480,6 +503,9 @@ test "a wrong value for a threshold's option is refused" with scenarios {
   with_scores("8", "1", () => {
     expect run_command("{both} --threshold {each("high", "none", "NaN", "1e19")}")
       == usage_error("--threshold has to be a number")
+    expect run_command("{both} --max-lost {each("1.5", "1.000000000000000001", "-1e-18")}")
+      == usage_error("--max-lost: has to be from 0 to 1")
+    expect run_command("{both} --max-lost 5%") == usage_error("--max-lost has to be a number")
   })
 }
 

@@ -206,8 +206,8 @@ fn threshold_row(answer: Answer, steps: [Step], wanted: Size, spam: Size) -> Lis
   trial = answer.trial
   [
     asked(answer.question),
-    "{trial.threshold}",
-    meaning(trial.threshold, steps),
+    if trial.threshold is some(score) { "{score}" } else { "none" },
+    if trial.threshold is some(score) { meaning(score, steps) } else { "-" },
     "{trial.lost}",
     probabilities.text(trial.lost, wanted),
     probabilities.interval_text(trial.lost, wanted),
@@ -219,6 +219,7 @@ fn threshold_row(answer: Answer, steps: [Step], wanted: Size, spam: Size) -> Lis
 fn asked(question: Question) -> Text {
   match question {
     :threshold(score) => "threshold {score}"
+    :max_lost(share) => "max-lost {share}"
   }
 }
 
