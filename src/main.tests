@@ -475,6 +475,30 @@ test "--max-lost misses the least spam within its share, which is compared exact
   })
 }
 
+test "--cost weighs lost against missed, and a tie goes to the highest" with scenarios {
+  with_scores("2 3 4 6 7", "1 2 5 8", () => {
+    costs = "0.5 1 2 1.5 1000000".words().map(cost => "--cost {cost}")
+    expect added_by(costs.join(" ") + " --max-lost 0") == """
+      Thresholds
+             asked  threshold  probability  lost  lost share      95% interval  missed  missed share
+          cost 0.5          2       0.5000     3      0.7500  0.3006 to 0.9544       0        0.0000
+            cost 1          3       0.6667     2      0.5000  0.1500 to 0.8500       1        0.2000
+            cost 2       none            -     0      0.0000  0.0000 to 0.4899       5        1.0000
+          cost 1.5          3       0.6667     2      0.5000  0.1500 to 0.8500       1        0.2000
+      cost 1000000       none            -     0      0.0000  0.0000 to 0.4899       5        1.0000
+        max-lost 0       none            -     0      0.0000  0.0000 to 0.4899       5        1.0000
+
+      """
+  })
+}
+
+test "a cost is compared to its last digit" with scenarios {
+  (cost, threshold) = each(("1e-18", "1"), ("0.999999999999999999", "1"), ("1", "none"))
+  with_scores("1", "2", () => {
+    expect rows(run_command("{both} --cost {cost}"), "Thresholds")[1].words().get(2) == threshold
+  })
+}
+
 test "flagging nothing wins a tie" with scenarios {
   with_scores("1", "1 2", () => {
     expect rows(run_command("{both} --max-lost 0.5"), "Thresholds")[1..]
@@ -485,11 +509,12 @@ test "flagging nothing wins a tie" with scenarios {
 test "a threshold needs both kinds of mail" with scenarios {
   (spam, wanted) = each(("3 8", "n/a"), ("n/a", "3 8"))
   with_scores(spam, wanted, () => {
-    expect run_command("{both} --threshold 5") == CommandResult {
-      exit_code: 1,
-      stdout: run_command(both).stdout,
-      stderr: "calibrate: a threshold needs both kinds of mail, spam and wanted\n",
-    }
+    expect run_command("{both} {each("--threshold 5", "--max-lost 0", "--cost 10")}")
+      == CommandResult {
+        exit_code: 1,
+        stdout: run_command(both).stdout,
+        stderr: "calibrate: a threshold needs both kinds of mail, spam and wanted\n",
+      }
   })
 }
 
@@ -506,6 +531,9 @@ test "a wrong value for a threshold's option is refused" with scenarios {
     expect run_command("{both} --max-lost {each("1.5", "1.000000000000000001", "-1e-18")}")
       == usage_error("--max-lost: has to be from 0 to 1")
     expect run_command("{both} --max-lost 5%") == usage_error("--max-lost has to be a number")
+    expect run_command("{both} --cost {each("0", "-1", "1e-19", "1000000.000000000000000001")}")
+      == usage_error("--cost: has to be above 0 and at most 1000000")
+    expect run_command("{both} --cost dear") == usage_error("--cost has to be a number")
   })
 }
 

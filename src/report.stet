@@ -220,6 +220,7 @@ fn asked(question: Question) -> Text {
   match question {
     :threshold(score) => "threshold {score}"
     :max_lost(share) => "max-lost {share}"
+    :cost(cost) => "cost {cost}"
   }
 }
 

@@ -7,14 +7,18 @@ import ./scores { Score }
 pub type Threshold = Score?
 
 pub type Share = Score where 0 <= it <= scores.one, "has to be from 0 to 1"
+pub type Cost = Score where 0 < it <= max_cost, "has to be above 0 and at most 1000000"
+
+const max_cost = Score(1_000_000 * i128(scores.one))
 
 // What one option on the command line asks.
 pub type Question =
   | threshold(Score)  // count what's lost and missed by flagging this score and above
   | max_lost(Share)   // choose a threshold that loses at most this share of the wanted mail
+  | cost(Cost)        // choose a threshold, given that one lost message is as bad as N missed
 
 pub Question is cli.Cli {
-  threshold as "--threshold SCORE", max_lost as "--max-lost SHARE"
+  threshold as "--threshold SCORE", max_lost as "--max-lost SHARE", cost as "--cost N"
 }
 
 // A threshold, with the wanted examples that it flags and the spam that it doesn't.
@@ -70,6 +74,8 @@ pub fn answer(questions: [Question], examples: [Example]) -> List<Answer> {
         each => each.lost * i128(scores.one) <= i128(share) * wanted,
         each => each.missed,
       )
+      :cost(cost) =>
+        best(trials, _ => true, each => i128(cost) * each.lost + i128(scores.one) * each.missed)
     }
 
     Answer { question, trial }
