@@ -16,10 +16,12 @@ data Options {
   header: HeaderName = "X-Spam-Score",   // the header that holds the score
   band_width: bands.Width = scores.one,  // the width of a score band
   questions: List<Question>,
+  list_lost: Bool,  // list the wanted mail that's lost at the lowest threshold
 }
   where folders.any(folder => folder is :spam(_)), "--spam is needed",
     folders.any(folder => folder is :wanted(_)), "--wanted is needed",
-    folders.first() is not some(:more(_)), "a folder has to follow --spam or --wanted"
+    folders.first() is not some(:more(_)), "a folder has to follow --spam or --wanted",
+    not list_lost or questions.size > 0, "--list-lost needs --threshold, --max-lost or --cost"
 
 type Folder =
   | spam(cli.File)    // folders of spam, as mbox files
@@ -75,7 +77,15 @@ fn main() -> u8 {
   steps = isotonic.fit(examples)
   measured = bands.measure(examples, steps, options.band_width)
   answers = thresholds.answer(options.questions, examples)
-  io.with_stdout(print => print(report.render(mail, chosen, steps, measured, answers))) catch e {
+  lost = if options.list_lost {
+    thresholds.lost_at(thresholds.lowest(answers), examples)
+  } else {
+    []
+  }
+
+  io.with_stdout(
+    print => print(report.render(mail, chosen, steps, measured, answers, lost))
+  ) catch e {
     return io.report(3, "calibrate: the output is incomplete: {e}")
   }
 

@@ -478,7 +478,7 @@ test "--max-lost misses the least spam within its share, which is compared exact
 test "--cost weighs lost against missed, and a tie goes to the highest" with scenarios {
   with_scores("2 3 4 6 7", "1 2 5 8", () => {
     costs = "0.5 1 2 1.5 1000000".words().map(cost => "--cost {cost}")
-    expect added_by(costs.join(" ") + " --max-lost 0") == """
+    expect added_by(costs.join(" ") + " --max-lost 0 --list-lost") == """
       Thresholds
              asked  threshold  probability  lost  lost share      95% interval  missed  missed share
           cost 0.5          2       0.5000     3      0.7500  0.3006 to 0.9544       0        0.0000
@@ -487,6 +487,11 @@ test "--cost weighs lost against missed, and a tie goes to the highest" with sce
           cost 1.5          3       0.6667     2      0.5000  0.1500 to 0.8500       1        0.2000
       cost 1000000       none            -     0      0.0000  0.0000 to 0.4899       5        1.0000
         max-lost 0       none            -     0      0.0000  0.0000 to 0.4899       5        1.0000
+
+      Lost
+      inbox #4 <w4@x>: score 8
+      inbox #3 <w3@x>: score 5
+      inbox #2 <w2@x>: score 2
 
       """
   })
@@ -506,10 +511,75 @@ test "flagging nothing wins a tie" with scenarios {
   })
 }
 
+test "the options can be mixed, and --list-lost goes by the lowest threshold" with scenarios {
+  with_scores("4.1 6.3 7 9.4 12", "-1.2 0.4 1.8 4.6 7.5", () => {
+    expect added_by("--threshold 5 --max-lost 0.2 --cost 10 --list-lost") == """
+      Thresholds
+             asked  threshold       probability  lost  lost share      95% interval  missed  missed share
+       threshold 5          5  0.5000 to 0.6667     1      0.2000  0.0362 to 0.6245       1        0.2000
+      max-lost 0.2        6.3            0.6667     1      0.2000  0.0362 to 0.6245       1        0.2000
+           cost 10        9.4            1.0000     0      0.0000  0.0000 to 0.4345       3        0.6000
+
+      Lost
+      inbox #5 <w5@x>: score 7.5
+
+      """
+  })
+}
+
+test "Lost names the copies that the fit used, and equal scores keep their order" with scenarios {
+  junk = mail("both@x", "9") + mail("s1@x", "5.5") + mail("s2@x", "10") + mail("s1@x", "0")
+  ann = mail("z@x", "6")
+    + mail("both@x", "9")
+    + mail("fwd@x", "20", resent)
+    + mail("gone@x", "15", "X-Status: D\n")
+    + mail("late@x", "n/a")
+    + mail("low@x", "1")
+  bob = mail("low@x", "30") + mail("a@x", "6.0") + mail("late@x", "8") + entry("X-Spam-Score: 12\n")
+  with_folders(junk, "", () => {
+    write_file("ann/Inbox", ann)
+    write_file("bob/Inbox", bob)
+    folders = "--wanted ann/Inbox --spam junk --wanted bob/Inbox"
+    expect added_by("--max-lost 0 --threshold 6 --list-lost", folders) == """
+      Thresholds
+            asked  threshold  probability  lost  lost share      95% interval  missed  missed share
+       max-lost 0         10       1.0000     0      0.0000  0.0000 to 0.4899       1        0.5000
+      threshold 6          6       0.2500     3      0.7500  0.3006 to 0.9544       1        0.5000
+
+      Lost
+      bob/Inbox #3 <late@x>: score 8
+      ann/Inbox #1 <z@x>: score 6
+      bob/Inbox #2 <a@x>: score 6
+
+      """
+  })
+}
+
+test "if nothing is lost, there's no Lost section" with scenarios {
+  question = each("--threshold 2.5", "--max-lost 0")
+  with_scores("1", "2", () => {
+    expect added_by("{question} --list-lost") == added_by(question)
+  })
+}
+
+test "a sender can't write to the terminal through Lost" with scenarios {
+  with_folders(mail("a", "1"), mail("b\u{1b}c", "2"), () => {
+    expect rows(run_command("{both} --threshold 0 --list-lost"), "Lost")
+      == ["inbox #1 <b\u{fffd}c>: score 2"]
+  })
+}
+
+test "--list-lost needs a threshold" with scenarios {
+  with_scores("8", "1", () => {
+    expect run_command("{both} --list-lost")
+      == usage_error("--list-lost needs --threshold, --max-lost or --cost")
+  })
+}
+
 test "a threshold needs both kinds of mail" with scenarios {
   (spam, wanted) = each(("3 8", "n/a"), ("n/a", "3 8"))
   with_scores(spam, wanted, () => {
-    expect run_command("{both} {each("--threshold 5", "--max-lost 0", "--cost 10")}")
+    expect run_command("{both} {each("--threshold 5", "--max-lost 0", "--cost 10")} --list-lost")
       == CommandResult {
         exit_code: 1,
         stdout: run_command(both).stdout,
@@ -520,7 +590,7 @@ test "a threshold needs both kinds of mail" with scenarios {
 
 test "with no examples, asking for a threshold changes nothing" with scenarios {
   with_scores("", each("", "n/a"), () => {
-    expect run_command("{both} --threshold 5") == run_command(both)
+    expect run_command("{both} --threshold 5 --list-lost") == run_command(both)
   })
 }
 

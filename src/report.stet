@@ -10,13 +10,14 @@ import ./scores { Score }
 import ./selection { Flaw, Message, Outcome, Selection }
 import ./thresholds { Answer, Question }
 
-// Sections with nothing in them are left out.
+// Sections with nothing in them are left out. `lost` has the positions of the examples to list.
 pub fn render(
   mail: Mail,
   chosen: Selection,
   steps: [Step],
   measured: [Band],
   answers: [Answer],
+  lost: [Size],
 ) -> Text {
   proved require selection.accounts_for(chosen, mail.messages)
   proved require isotonic.is_fit_of(steps, chosen.examples.values())
@@ -36,6 +37,10 @@ pub fn render(
   if not steps.is_empty() { add_section(edit text, calibration(steps)) }
   if not measured.is_empty() { add_section(edit text, reliability(measured)) }
   if not answers.is_empty() { add_section(edit text, threshold_table(answers, steps)) }
+  if not lost.is_empty() {
+    add_section(edit text, lost_list(lost, mail.messages, chosen))
+  }
+
   if not chosen.conflicts.is_empty() {
     add_section(edit text, conflicts(mail.messages, chosen.conflicts))
   }
@@ -234,6 +239,18 @@ fn meaning(score: Score, steps: [Step]) -> Text {
 }
 
 fn probability(step: Step) -> Text { probabilities.text(step.spam, step.size) }
+
+fn lost_list(lost: [Size], mail: [Message], chosen: Selection) -> Text {
+  examples = chosen.examples.values()
+  var lines = "Lost\n"
+  for at in lost {
+    append(edit lines, lost_line(mail[chosen.sources[at]], examples[at].score))
+  }
+
+  lines
+}
+
+fn lost_line(message: Message, score: Score) -> Text { line(message, "score {score}") }
 
 // Lists every copy of each conflicted Message-ID, so that the wrong one can be found and moved.
 fn conflicts(mail: [Message], ids: Set<Text>) -> Text {

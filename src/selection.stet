@@ -19,8 +19,13 @@ pub table Flaw | title: Str {
 pub type Outcome = flawed(Flaw) | conflicted | repeated | used
 
 // The first two are by Message-ID, so no ID can have two examples. Each message has an outcome, at
-// its own position.
-pub data Selection { examples: Map<Text, Example>, conflicts: Set<Text>, outcomes: List<Outcome> }
+// its own position. `sources` has the position of each example's message, in the examples' order.
+pub data Selection {
+  examples: Map<Text, Example>,
+  conflicts: Set<Text>,
+  outcomes: List<Outcome>,
+  sources: List<Size>,
+}
 
 pub spec fn is_usable(message: Message) -> Bool {
   message.facts.id is not none
@@ -151,7 +156,7 @@ pub fn select(mail: [Message]) -> Selection {
   }
 
   conflicts = ids_in(:spam, mail).intersection(ids_in(:wanted, mail))
-  var examples = Map<Text, Example>(), outcomes = List<Outcome>()
+  var examples = Map<Text, Example>(), outcomes = List<Outcome>(), sources = List<Size>()
   for at, message in mail {
     invariant outcomes.size == at and outcomes.count(outcome => outcome is :used) == examples.size
     invariant every id: Text {
@@ -184,9 +189,10 @@ pub fn select(mail: [Message]) -> Selection {
       outcomes.push(:repeated)
     } else {
       outcomes.push(:used)
+      sources.push(at)
       examples[id] = Example { score, is_spam: message.label == :spam }
     }
   }
 
-  Selection { examples, conflicts, outcomes }
+  Selection { examples, conflicts, outcomes, sources }
 }

@@ -18,6 +18,7 @@ test "a Message-ID is counted once, by its first usable copy" {
   expect chosen.examples.values() == [Example { score: Score(2), is_spam: true }]
   expect chosen.conflicts.is_empty()
   expect chosen.outcomes == [:flawed(:no_score), :flawed(:forwarded), :used, :repeated]
+  expect chosen.sources == [2]
 }
 
 test "any copy under the other label makes a conflict" {

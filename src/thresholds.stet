@@ -28,10 +28,14 @@ pub data Answer { question: Question, trial: Trial }
 
 fn flags(threshold: Threshold, score: Score) -> Bool { threshold is some(least) and score >= least }
 
+fn loses(threshold: Threshold, example: Example) -> Bool {
+  not example.is_spam and flags(threshold, example.score)
+}
+
 fn Trial.of(threshold: Threshold, examples: [Example]) -> Trial {
   Trial {
     threshold,
-    lost: examples.count(example => not example.is_spam and flags(threshold, example.score)),
+    lost: examples.count(example => loses(threshold, example)),
     missed: examples.count(example => example.is_spam and not flags(threshold, example.score)),
   }
 }
@@ -80,4 +84,18 @@ pub fn answer(questions: [Question], examples: [Example]) -> List<Answer> {
 
     Answer { question, trial }
   })
+}
+
+pub fn lowest(answers: [Answer]) -> Threshold {
+  answers.filter_map(each => each.trial.threshold).min()
+}
+
+// Returns the positions of the lost examples, from the highest score down. Ties keep their order.
+pub fn lost_at(threshold: Threshold, examples: [Example]) -> List<Size> {
+  var lost = List<Size>()
+  for at, example in examples {
+    if loses(threshold, example) { lost.push(at) }
+  }
+
+  lost.sorted_by(at => -examples[at].score)
 }
