@@ -607,6 +607,110 @@ test "a wrong value for a threshold's option is refused" with scenarios {
   })
 }
 
+// A drawn option's value is a count of quarters, so it can fall between scores, or make a tie.
+type QuarterScore = Int where -10 <= it <= 14
+type QuarterShare = Int where 0 <= it <= 4
+type QuarterCost = Int where 1 <= it <= 12
+type Asked = threshold(QuarterScore) | max_lost(QuarterShare) | cost(QuarterCost)
+
+const above_all = 99  // This stands for the threshold none.
+
+fn quarters(count: Int) -> Text {
+  if count == above_all { "none" } else { "{F64(count) / 4.0}" }
+}
+
+fn Asked.text(self) -> Text {
+  match self {
+    :threshold(value) => "threshold {quarters(value)}"
+    :max_lost(value) => "max-lost {quarters(value)}"
+    :cost(value) => "cost {quarters(value)}"
+  }
+}
+
+fn count_flagged(scored: [Int], threshold: Int) -> Int { scored.count(score => score >= threshold) }
+
+// Tries every threshold, whether or not an example has that score. All scores are in quarters.
+fn Asked.model_threshold(self, spam: [Int], wanted: [Int]) -> Int {
+  var ranked = List<(Int, Int)>()
+  for threshold in -10..=above_all {
+    lost = count_flagged(wanted, threshold)
+    missed = spam.size - count_flagged(spam, threshold)
+    match self {
+      :threshold(given) => return given
+      :max_lost(share) => if 4 * lost <= share * wanted.size { ranked.push((missed, -threshold)) }
+      :cost(cost) => ranked.push((cost * lost + 4 * missed, -threshold))
+    }
+  }
+
+  -ranked.sorted()[0].1
+}
+
+test "Thresholds and Lost agree with trying every threshold" (
+  generated: List<Filed>,
+  plain: List<(SmallScore, Bool)>,
+  first: Asked,
+  others: List<Asked>,
+) with scenarios {
+  // Few of the generated messages are usable, so there are also plain ones, each with its own ID.
+  junk = generated.filter(filed => filed.is_spam)
+  inbox = generated.filter(filed => not filed.is_spam)
+  var spam = List<Int>(), wanted = List<Int>(), wanted_names = List<Text>()
+  all = junk + inbox
+  for at, filed in all {
+    if summary_row(all, at) == "used as spam" { spam.push(4 * filed.drawn.score) }
+    if summary_row(all, at) == "used as wanted" {
+      wanted.push(4 * filed.drawn.score)
+      wanted_names.push("inbox #{at + 1 - junk.size} <{filed.drawn.id}>")
+    }
+  }
+
+  var more_junk = "", more_inbox = "", number = inbox.size
+  for at, (score, is_spam) in plain {
+    if is_spam {
+      more_junk.add(mail("p{at}", "{score}"))
+      spam.push(4 * score)
+    } else {
+      number += 1
+      more_inbox.add(mail("p{at}", "{score}"))
+      wanted.push(4 * score)
+      wanted_names.push("inbox #{number} <p{at}>")
+    }
+  }
+
+  var options = "--list-lost", expected_rows = List<Text>(), lowest = above_all
+  for asked in [first] + others {
+    options.add(" --{asked.text()}")
+    threshold = asked.model_threshold(spam, wanted)
+    lowest = min(lowest, threshold)
+    lost = count_flagged(wanted, threshold)
+    missed = spam.size - count_flagged(spam, threshold)
+    expected_rows.push("{asked.text()}|{quarters(threshold)}|{lost}|{missed}")
+  }
+
+  var expected_lost = ""
+  for score in reverse lowest..above_all {
+    for at, name in wanted_names {
+      if wanted[at] == score { expected_lost.add("{name}: score {quarters(score)}\n") }
+    }
+  }
+
+  with_folders(folder_of(junk) + more_junk, folder_of(inbox) + more_inbox, () => {
+    if spam.is_empty() or wanted.is_empty() {
+      result = run_command("{both} {options}")
+      expect (result.exit_code, result.stdout) == (1, run_command(both).stdout)
+      return
+    }
+
+    added = added_by(options)
+    (table_text, lost_text) = added.cut_text("\nLost\n")
+    expect lost_text == if expected_lost.is_empty() { none } else { some(expected_lost[..]) }
+    expect table_text.lines()[2..].map(line => {
+      cells = line.split_text("  ").map(cell => cell.trim()).filter(cell => not cell.is_empty())
+      [cells[0], cells[1], cells[3], cells[6]].join("|")
+    }) == expected_rows
+  })
+}
+
 const readme: Str = embed "../README.md"
 const examples = embed "../example/"
 

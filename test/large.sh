@@ -25,6 +25,17 @@ expect_row '1 500 499001 49900 0.1000'
 expect_row '500.001 999.99 499990 449991 0.9000'
 expect_row '999.991 999.999 9 9 1.0000'
 
+# Ten options on the same mail. 499,100 examples are wanted, so 0.01 of them is just 4,991.
+timeout 120 "$PROGRAM" --spam junk --wanted inbox --list-lost --threshold 0 --threshold 500.0005 \
+  --max-lost 0 --max-lost 0.01 --max-lost 0.5 --max-lost 1 --cost 1e-18 --cost 1 --cost 10 \
+  --cost 1000000 > out
+expect_row 'threshold 500.0005 500.0005 0.1000 to 0.9000 49999 0.1002 0.0993 to 0.1010 49900 0.0998'
+expect_row 'max-lost 0.01 950.081 0.9000 4991 0.0100 0.0097 to 0.0103 454972 0.9101'
+expect_row 'cost 1 500.001 0.9000 49999 0.1002 0.0993 to 0.1010 49900 0.0998'
+expect_row 'cost 1000000 999.991 1.0000 0 0.0000 0.0000 to 0.0000 499891 1.0000'
+expect_row 'inbox #500100 <999990@x>: score 999.99'
+[ "$(grep -c '>: score ' out)" = 499100 ] || { echo "expected 499,100 lines under Lost"; exit 1; }
+
 # A sender can write any number of keywords, and they mustn't take minutes to read.
 {
   printf 'From a@x Thu Jan  7 08:00:00 2027\nMessage-ID: <k@x>\nX-Spam-Score: 7\nX-Keywords:'
