@@ -3,12 +3,12 @@ import printf
 import unicode
 import ./bands { Band }
 import ./folders { Mail }
-import ./isotonic { Step }
+import ./isotonic { Example, Step }
 import ./messages { Facts }
 import ./probabilities { FourPlaces, shows, shows_no_fall }
 import ./scores { Score }
 import ./selection { Flaw, Message, Outcome, Selection }
-import ./thresholds { Answer, Question }
+import ./thresholds { Answer, Question, Threshold }
 
 // Sections with nothing in them are left out. `lost` has the positions of the examples to list.
 pub fn render(
@@ -22,6 +22,7 @@ pub fn render(
   proved require selection.accounts_for(chosen, mail.messages)
   proved require isotonic.is_fit_of(steps, chosen.examples.values())
   proved require bands.are_bands_of(measured, chosen.examples.values(), steps)
+  proved require thresholds.are_counts_of(answers, chosen.examples.values())
 
   // Each message that has no usable score or no Message-ID, or is a forward, is reported.
   claim every message in mail.messages {
@@ -36,7 +37,10 @@ pub fn render(
   var text = summary(mail, chosen)
   if not steps.is_empty() { add_section(edit text, calibration(steps)) }
   if not measured.is_empty() { add_section(edit text, reliability(measured)) }
-  if not answers.is_empty() { add_section(edit text, threshold_table(answers, steps)) }
+  if not answers.is_empty() {
+    add_section(edit text, threshold_table(answers, steps, chosen.examples.values()))
+  }
+
   if not lost.is_empty() {
     add_section(edit text, lost_list(lost, mail.messages, chosen))
   }
@@ -194,20 +198,44 @@ spec fn shows_band(row: List<Text>, band: Band) -> Bool {
     and shows(row[5], band.spam, band.size)
 }
 
-fn threshold_table(answers: [Answer], steps: [Step]) -> Text {
-  spam = steps.sum(step => step.spam)
-  wanted = steps.sum(step => step.size) - spam
+fn threshold_table(answers: [Answer], steps: [Step], examples: [Example]) -> Text {
+  proved require thresholds.are_counts_of(answers, examples)
+
   var rows: List<List<Text>> = [
     [
       "asked", "threshold", "probability", "lost", "lost share", "95% interval", "missed",
       "missed share",
     ],
   ]
-  for answer in answers { rows.push(threshold_row(answer, steps, wanted, spam)) }
+  rows.append(threshold_rows(answers, steps, examples))
   section("Thresholds", rows, [unicode.Align.right; 8])
 }
 
+fn threshold_rows(answers: [Answer], steps: [Step], examples: [Example]) -> List<List<Text>> {
+  proved require thresholds.are_counts_of(answers, examples)
+  claim result.size == answers.size
+  claim every at, answer in answers {
+    shows_threshold(result[at], answer.trial.threshold, examples)
+  }
+
+  wanted = examples.count(example => not example.is_spam)
+  spam = examples.count(example => example.is_spam)
+  answers.map(answer => threshold_row(answer, steps, wanted, spam))
+}
+
+spec fn shows_threshold(row: List<Text>, threshold: Threshold, examples: [Example]) -> Bool {
+  lost = thresholds.count_lost(examples, threshold)
+  missed = thresholds.count_missed(examples, threshold)
+  row.size == 8
+    and parsed_int(row[3]) == lost
+    and shows(row[4], lost, examples.count(example => not example.is_spam))
+    and parsed_int(row[6]) == missed
+    and shows(row[7], missed, examples.count(example => example.is_spam))
+}
+
 fn threshold_row(answer: Answer, steps: [Step], wanted: Size, spam: Size) -> List<Text> {
+  proved require answer.trial.lost <= wanted, wanted > 0, answer.trial.missed <= spam, spam > 0
+
   trial = answer.trial
   [
     asked(answer.question),

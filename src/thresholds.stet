@@ -3,6 +3,8 @@ import cli
 import ./isotonic { Example }
 import ./scores { Score }
 
+part proofs/choosing
+
 // A threshold flags every score at or above it, and none flags nothing.
 pub type Threshold = Score?
 
@@ -26,6 +28,63 @@ pub data Trial { threshold: Threshold, lost: Size, missed: Size }
 
 pub data Answer { question: Question, trial: Trial }
 
+// Whether the first threshold is above the second. None is the highest of all.
+spec fn is_above(first: Threshold, second: Threshold) -> Bool {
+  second is some(lower) and (first is not some(higher) or higher > lower)
+}
+
+pub spec fn is_lost(example: Example, threshold: Threshold) -> Bool {
+  not example.is_spam and not is_above(threshold, example.score)
+}
+
+pub spec fn count_lost(examples: [Example], threshold: Threshold) -> Int {
+  examples.count(example => is_lost(example, threshold))
+}
+
+pub spec fn count_missed(examples: [Example], threshold: Threshold) -> Int {
+  examples.count(example => example.is_spam and is_above(threshold, example.score))
+}
+
+spec fn describes(trial: Trial, examples: [Example]) -> Bool {
+  trial.lost == count_lost(examples, trial.threshold)
+    and trial.missed == count_missed(examples, trial.threshold)
+}
+
+spec fn is_candidate(threshold: Threshold, examples: [Example]) -> Bool {
+  threshold is none or any example in examples { threshold == example.score }
+}
+
+spec fn is_within(share: Share, examples: [Example], threshold: Threshold) -> Bool {
+  count_lost(examples, threshold) * i128(scores.one)
+    <= i128(share) * examples.count(example => not example.is_spam)
+}
+
+// This is N × lost + missed, in units of a score's last place.
+spec fn harm(cost: Cost, examples: [Example], threshold: Threshold) -> Int {
+  i128(cost) * count_lost(examples, threshold)
+    + i128(scores.one) * count_missed(examples, threshold)
+}
+
+// The threshold is what the question asks for. Against a chosen one, no rival at any score does
+// better, and a higher one does worse.
+spec fn serves(threshold: Threshold, question: Question, examples: [Example]) -> Bool {
+  match question {
+    :threshold(score) => threshold == score
+    :max_lost(share) => is_candidate(threshold, examples)
+      and is_within(share, examples, threshold)
+      and every rival: Threshold {
+        if is_within(share, examples, rival) {
+          count_missed(examples, threshold) + Int(is_above(rival, threshold))
+            <= count_missed(examples, rival)
+        }
+      }
+    :cost(cost) => is_candidate(threshold, examples) and every rival: Threshold {
+      harm(cost, examples, threshold) + Int(is_above(rival, threshold))
+        <= harm(cost, examples, rival)
+    }
+  }
+}
+
 fn flags(threshold: Threshold, score: Score) -> Bool { threshold is some(least) and score >= least }
 
 fn loses(threshold: Threshold, example: Example) -> Bool {
@@ -33,6 +92,8 @@ fn loses(threshold: Threshold, example: Example) -> Bool {
 }
 
 fn Trial.of(threshold: Threshold, examples: [Example]) -> Trial {
+  claim result.threshold == threshold and describes(result, examples)
+
   Trial {
     threshold,
     lost: examples.count(example => loses(threshold, example)),
@@ -40,50 +101,125 @@ fn Trial.of(threshold: Threshold, examples: [Example]) -> Trial {
   }
 }
 
+spec fn falls(trials: [Trial]) -> Bool {
+  every j in 0..trials.size {
+    every i in 0..j { is_above(trials[i].threshold, trials[j].threshold) }
+  }
+}
+
+spec fn are_candidates(trials: [Trial], examples: [Example]) -> Bool {
+  trials.size > 0
+    and trials[0].threshold is none
+    and falls(trials)
+    and (every trial in trials {
+      describes(trial, examples) and is_candidate(trial.threshold, examples)
+    })
+    and every example in examples {
+      any trial in trials { trial.threshold == example.score }
+    }
+}
+
 // Tries none and then each score that an example has, from the highest down.
 fn candidates(examples: [Example]) -> List<Trial> {
+  claim are_candidates(result, examples)
+
   sorted = examples.sorted_by(example => example.score)
   var trials = List<Trial>(), trial = Trial.of(none, examples)
-  for example in reverse sorted {
+  for at, example in reverse sorted {
+    invariant trial.threshold == if at < sorted.size { some(sorted[at].score) } else { none }
+    invariant trial.lost == sorted[at..].count(each => not each.is_spam)
+    invariant trial.missed == sorted[..at].count(each => each.is_spam)
+    invariant if at < sorted.size {
+      trials.size > 0 and trials[0].threshold is none
+    } else {
+      trials.size == 0
+    }
+
+    invariant falls(trials) and every done in trials { is_above(done.threshold, trial.threshold) }
+    invariant every done in trials {
+      describes(done, examples) and is_candidate(done.threshold, examples)
+    }
+
+    invariant every each in sorted[at..] {
+      trial.threshold == each.score or any done in trials { done.threshold == each.score }
+    }
+
+    proof counts_are_complete(trial, sorted, at + 1, examples)
     if trial.threshold != example.score { trials.push(trial) }
     trial.threshold = example.score
     if example.is_spam { trial.missed -= 1 } else { trial.lost += 1 }
   }
 
+  proof counts_are_complete(trial, sorted, 0, examples)
   trials.push(trial)
   trials
 }
 
 // Returns the allowed trial with the least penalty. Of those that tie, it's the first.
 fn best(trials: [Trial], is_allowed: fn(Trial) -> Bool, penalty: fn(Trial) -> i128) -> Trial {
+  proved require trials.size > 0, is_allowed(trials[0]), falls(trials)
+  claim trials.has(result) and is_allowed(result)
+  claim every trial in trials {
+    if is_allowed(trial) {
+      penalty(result) + Int(is_above(trial.threshold, result.threshold)) <= penalty(trial)
+    }
+  }
+
   var chosen = trials[0]  // This flags nothing, which is always allowed.
-  for trial in trials {
+  for at, trial in trials {
+    invariant trials.has(chosen) and is_allowed(chosen)
+    invariant every later in trials[at..] { not is_above(later.threshold, chosen.threshold) }
+    invariant every done in trials[..at] {
+      if is_allowed(done) {
+        penalty(chosen) + Int(is_above(done.threshold, chosen.threshold)) <= penalty(done)
+      }
+    }
+
     if is_allowed(trial) and penalty(trial) < penalty(chosen) { chosen = trial }
   }
 
   chosen
 }
 
+fn choose(question: Question, trials: [Trial], examples: [Example], wanted: Size) -> Trial {
+  proved require are_candidates(trials, examples),
+    wanted == examples.count(example => not example.is_spam)
+  claim describes(result, examples) and serves(result.threshold, question, examples)
+
+  proof candidates_suffice(trials, examples)
+  match question {
+    :threshold(score) => Trial.of(score, examples)
+    :max_lost(share) => best(
+      trials,
+      each => each.lost * i128(scores.one) <= i128(share) * wanted,
+      each => each.missed,
+    )
+    :cost(cost) =>
+      best(trials, _ => true, each => i128(cost) * each.lost + i128(scores.one) * each.missed)
+  }
+}
+
+spec fn has_both_kinds(examples: [Example]) -> Bool {
+  examples.any(example => example.is_spam) and examples.any(example => not example.is_spam)
+}
+
+pub spec fn are_counts_of(answers: [Answer], examples: [Example]) -> Bool {
+  every each in answers { has_both_kinds(examples) and describes(each.trial, examples) }
+}
+
 // Returns an answer to each question, in order, or none at all unless there are both kinds of mail.
 pub fn answer(questions: [Question], examples: [Example]) -> List<Answer> {
+  claim result.size == if has_both_kinds(examples) { questions.size } else { 0 }
+  claim are_counts_of(result, examples)
+  claim every at, each in result {
+    each.question == questions[at] and serves(each.trial.threshold, each.question, examples)
+  }
+
   wanted = examples.count(example => not example.is_spam)
   if questions.is_empty() or wanted == 0 or wanted == examples.size { return [] }
 
   trials = candidates(examples)
-  questions.map(question => {
-    trial = match question {
-      :threshold(score) => Trial.of(score, examples)
-      :max_lost(share) => best(
-        trials,
-        each => each.lost * i128(scores.one) <= i128(share) * wanted,
-        each => each.missed,
-      )
-      :cost(cost) =>
-        best(trials, _ => true, each => i128(cost) * each.lost + i128(scores.one) * each.missed)
-    }
-
-    Answer { question, trial }
-  })
+  questions.map(question => Answer { question, trial: choose(question, trials, examples, wanted) })
 }
 
 pub fn lowest(answers: [Answer]) -> Threshold {
