@@ -155,6 +155,18 @@ pub fn select(mail: [Message]) -> Selection {
     }
   }
 
+  // Each example's source is the copy that was used, and the examples are in reading order.
+  claim result.sources.size == result.examples.size
+  claim every i, at in result.sources {
+    at < mail.size
+      and result.outcomes[at] is :used
+      and is_source(mail[at], result.examples.keys()[i], result.examples.values()[i])
+  }
+
+  claim every j in 0..result.sources.size {
+    every i in 0..j { result.sources[i] < result.sources[j] }
+  }
+
   conflicts = ids_in(:spam, mail).intersection(ids_in(:wanted, mail))
   var examples = Map<Text, Example>(), outcomes = List<Outcome>(), sources = List<Size>()
   for at, message in mail {
@@ -174,6 +186,17 @@ pub fn select(mail: [Message]) -> Selection {
           and examples.get(id) is some(example)
           and is_source(mail[i], id, example)
       }
+    }
+
+    invariant sources.size == examples.size
+    invariant every i, source in sources {
+      source < at
+        and outcomes[source] is :used
+        and is_source(mail[source], examples.keys()[i], examples.values()[i])
+    }
+
+    invariant every j in 0..sources.size {
+      every i in 0..j { sources[i] < sources[j] }
     }
 
     if flaws_of(message.facts).first() is some(flaw) {

@@ -223,13 +223,40 @@ pub fn answer(questions: [Question], examples: [Example]) -> List<Answer> {
 }
 
 pub fn lowest(answers: [Answer]) -> Threshold {
+  claim every each in answers { not is_above(result, each.trial.threshold) }
+  claim result is none or any each in answers { each.trial.threshold == result }
+
   answers.filter_map(each => each.trial.threshold).min()
 }
 
 // Returns the positions of the lost examples, from the highest score down. Ties keep their order.
 pub fn lost_at(threshold: Threshold, examples: [Example]) -> List<Size> {
+  claim result.size == count_lost(examples, threshold)
+  claim every at in result { at < examples.size and is_lost(examples[at], threshold) }
+  claim every at, example in examples {
+    if is_lost(example, threshold) { result.has(at) }
+  }
+
+  // The order is strict, so no position is there twice.
+  claim every j in 0..result.size {
+    every i in 0..j {
+      examples[result[i]].score > examples[result[j]].score
+        or (examples[result[i]].score == examples[result[j]].score and result[i] < result[j])
+    }
+  }
+
   var lost = List<Size>()
   for at, example in examples {
+    invariant lost.size == count_lost(examples[..at], threshold)
+    invariant every i in lost { i < at and is_lost(examples[i], threshold) }
+    invariant every i in 0..at {
+      if is_lost(examples[i], threshold) { lost.has(i) }
+    }
+
+    invariant every j in 0..lost.size {
+      every i in 0..j { lost[i] < lost[j] }
+    }
+
     if loses(threshold, example) { lost.push(at) }
   }
 
