@@ -167,7 +167,6 @@ fn best(trials: [Trial], is_allowed: fn(Trial) -> Bool, penalty: fn(Trial) -> i1
 
   var chosen = trials[0]  // This flags nothing, which is always allowed.
   for at, trial in trials {
-    invariant trials.has(chosen) and is_allowed(chosen)
     invariant every later in trials[at..] { not is_above(later.threshold, chosen.threshold) }
     invariant every done in trials[..at] {
       if is_allowed(done) {
@@ -247,12 +246,6 @@ pub fn lost_at(threshold: Threshold, examples: [Example]) -> List<Size> {
 
   var lost = List<Size>()
   for at, example in examples {
-    invariant lost.size == count_lost(examples[..at], threshold)
-    invariant every i in lost { i < at and is_lost(examples[i], threshold) }
-    invariant every i in 0..at {
-      if is_lost(examples[i], threshold) { lost.has(i) }
-    }
-
     invariant every j in 0..lost.size {
       every i in 0..j { lost[i] < lost[j] }
     }

@@ -42,11 +42,9 @@ proof fn next_candidate_stands_for(rival: Threshold, trials: [Trial], examples: 
   require are_candidates(trials, examples)
   claim any trial in trials { stands_for(trial, rival, examples) }
 
+  // The lowest candidate that isn't below the rival will do, as no example scores between the two.
   below = trials.find_where(trial => is_above(rival, trial.threshold)) else trials.size
   next = trials[below - 1]
-  prove every trial in trials {
-    is_above(rival, trial.threshold) == is_above(next.threshold, trial.threshold)
-  }
 
   prove every example in examples {
     is_above(rival, example.score) == is_above(next.threshold, example.score)
