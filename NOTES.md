@@ -65,14 +65,12 @@ None.
 - The values of `--threshold`, `--max-lost` and `--cost` are numbers with a score's forms and limits,
   and no comment. Their ranges apply after digits are dropped, so `--cost 1e-19` is refused as 0.
   They're printed as scores are, and compared exactly, never as printed.
-- `--max-lost` and `--cost` choose among the examples' scores and `none`. A tie goes to the highest,
-  and `none` is highest of all.
 - A threshold's probability is that of the Calibration row that covers it, or `-` for `none`.
   Otherwise it's a range between the rows on each side, which starts at 0.0000 below the first row
   and ends at 1.0000 above the last, even if both ends are equal.
 - Lost names the copy that the fit used. The highest score comes first, and equal scores keep their
   reading order.
-- `--list-lost` with none of the three options is a wrong command line.
+- `--list-lost` with none of those three options is a wrong command line.
 - If a threshold is asked for and the examples all have one label, the report has neither Thresholds
   nor Lost, standard error says why, and the exit code is 1. With no examples, the options change
   nothing.

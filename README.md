@@ -56,8 +56,46 @@ It prints:
 The probabilities reflect the mix of spam and wanted mail in the folders that you give it.
 
 `--header NAME` names the score header, which is X-Spam-Score by default. `--band-width` is 1 by
-default. The exit code is 0 after a fit, 1 if no message could be used, 2 for a wrong command line
-or a folder that can't be read, and 3 if the output couldn't be written.
+default. The exit code is 0 after a fit, 1 if no message could be used or a threshold is asked for
+without both kinds of mail, 2 for a wrong command line or a folder that can't be read, and 3 if the
+output couldn't be written.
+
+## Choosing a threshold
+A threshold flags every score at or above it. Among the fit's examples, flagged wanted mail is
+*lost*, and unflagged spam is *missed*. These three options can be mixed and repeated:
+- `--threshold SCORE` tries that threshold.
+- `--max-lost SHARE`, from 0 to 1, chooses the threshold that misses the least spam while losing at
+  most that share of the wanted examples.
+- `--cost N`, above 0 and at most 1000000, says that one lost message is as bad as N missed. It
+  chooses the threshold with the smallest N × lost + missed.
+
+The choice is among the examples' scores and `none`, which flags nothing. A tie goes to the highest,
+and `none` is highest of all. With any of the three, `--list-lost` names the messages that are lost
+at the table's lowest threshold, since high-scoring wanted mail is often misfiled spam.
+
+    out/calibrate --spam example/*/Junk --wanted example/*/Inbox \
+      --threshold 5 --max-lost 0.2 --cost 10 --list-lost
+
+That adds these sections after Reliability:
+
+    Thresholds
+           asked  threshold       probability  lost  lost share      95% interval  missed  missed share
+     threshold 5          5  0.5000 to 0.6667     1      0.2000  0.0362 to 0.6245       1        0.2000
+    max-lost 0.2        6.3            0.6667     1      0.2000  0.0362 to 0.6245       1        0.2000
+         cost 10        9.4            1.0000     0      0.0000  0.0000 to 0.4345       3        0.6000
+
+    Lost
+    example/bob/Inbox #3 <news@example.org>: score 7.5
+
+`probability` is what the threshold's score means, which is a range if no Calibration row covers it.
+`lost share` is of the wanted examples, and the 95% interval is for that share. `missed share` is of
+the spam.
+
+- **These counts come from the mail that chose the threshold,** so expect it to do worse on new mail.
+  Above, `cost 10` loses nothing, but with five wanted examples the true share could be 0.43.
+- **`--cost` depends on the folders' mix.** It weighs counts and not shares, so if the folders have
+  more spam for each wanted message than your real mail does, it can choose too low a threshold, and
+  with less, too high a one.
 
 ## What could mislead you
 - **Missed forwards.** A forward that only quotes the original is known by its subject, such as
@@ -92,11 +130,22 @@ Of the bands:
 - A band's counts are exactly those of the examples in it. Its `fitted` is the mean of their
   probabilities, taken to 15 places and then rounded to four.
 
+Of the thresholds:
+- If the examples have both labels, each option gets an answer, in order. Its lost and missed counts
+  are exactly those of the examples.
+- A chosen threshold is an example's score or `none`, and never loses more than `--max-lost` allows.
+  No other threshold, at any score, serves its option better, and none that's higher serves it as well.
+- The examples picked for Lost are exactly those that the threshold loses, each once, by falling score
+  and then in reading order. The message that's recorded for each is the copy that the fit used.
+  Turning them into lines is only tested.
+
 Of the report:
 - The cells under `examples` and `spam` spell those counts, and those under `probability` and
   `observed` spell their ratio to four places. The cells under `probability` and `fitted` spell
   numbers from 0 to 1 that never fall from one row to the next. These proofs stop at the cells,
   before they're laid out as tables.
+- The cells under `lost` and `missed` spell those counts, and the two shares spell their ratios to
+  four places. This too stops at the cells.
 - The counts for the summary's rows add up to the number of messages read.
 - The report's text has a line for each message that's a forward, has no Message-ID, or has a score
   that's missing or unusable, and for each copy of a conflicted Message-ID. The proof stops at the
@@ -107,8 +156,11 @@ Of the report:
 - Recognizing forwards. A forward's score is kept out of the fit only if it's recognized, by the
   signs that NOTES.md lists. All the mail in the tests is made up.
 - The 95% intervals, and the scores that are printed as the ends of rows and bands.
+- The `asked`, `threshold` and `probability` cells of Thresholds, that Lost is for the table's lowest
+  threshold, and that asking about thresholds changes no other section.
 - That each of the summary's counts is beside the right title, its spam fraction, and that nothing
   else is listed as a conflict or as left out.
 - Laying out the tables, writing the report, and the exit codes.
 
-One test runs a million small messages, which take about 3 seconds and 270 MB.
+One test runs a million small messages, which take about 3 seconds and 290 MB. Ten threshold
+options add a few tenths of a second and 40 MB.

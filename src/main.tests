@@ -714,14 +714,28 @@ test "Thresholds and Lost agree with trying every threshold" (
 const readme: Str = embed "../README.md"
 const examples = embed "../example/"
 
+const example_folders =
+  "--spam example/ann/Junk example/bob/Junk --wanted example/ann/Inbox example/bob/Inbox"
+
+fn indented(text: Str) -> Text {
+  text.lines().map(line => if line.is_empty() { "" } else { "    {line}" }).join("\n")
+}
+
 test "the README's example prints what it says" with scenarios {
   with_folders("", "", () => {
     for (name, bytes) in examples { write_file("example/{name}", bytes) }
-    result = run_command(
-      "--spam example/ann/Junk example/bob/Junk --wanted example/ann/Inbox example/bob/Inbox"
-        + " --band-width 5"
+    result = run_command("{example_folders} --band-width 5")
+    expect readme.contains("It prints:\n\n{indented(result.stdout)}\n\n- ")
+  })
+}
+
+test "the README's thresholds print what it says" with scenarios {
+  with_folders("", "", () => {
+    for (name, bytes) in examples { write_file("example/{name}", bytes) }
+    options = "--threshold 5 --max-lost 0.2 --cost 10 --list-lost"
+    added = indented(added_by(options, example_folders))
+    expect readme.contains(
+      "{options}\n\nThat adds these sections after Reliability:\n\n{added}\n\n`"
     )
-    indented = result.stdout.lines().map(line => if line.is_empty() { "" } else { "    {line}" })
-    expect readme.contains("It prints:\n\n{indented.join("\n")}\n\n- ")
   })
 }
