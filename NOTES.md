@@ -1,7 +1,10 @@
 # Notes
 
 ## Open questions
-None.
+- Should `--score-after score=` read `score=7,3` as 7? The ticket lets punctuation follow the number
+  and ignores the rest, but `7,3` isn't a number today, and 7 isn't what the filter meant. So rule 6
+  wins, and it's reported and left out, as `7.5.1` and `0x1F` are. The cost is that a list such as
+  `7,5`, meaning a score of 7 and a limit of 5, is left out too.
 
 ## Rules that must always hold
 1. A higher score never gets a lower probability, and every probability is between 0 and 1.
@@ -17,10 +20,20 @@ None.
    score, serves its option better.
 10. Asking about thresholds changes no other section, and a run without those options has neither
     Thresholds nor Lost.
+11. A score that `--score-after` finds gives the same report as that score alone in the header would,
+    and a run without that option never looks for a score inside a longer value.
 
 ## Other rules
-- A score is the header's whole value, such as `7`, `-0.25` or `1.5e-7`, with at most a comment in
-  parentheses after it. So `Yes, score=7.3` and `5.2 (*****) RULE_A` are reported as not numbers.
+- Without `--score-after`, or if the value doesn't have its TEXT, a score is the header's whole value,
+  such as `7`, `-0.25` or `1.5e-7`, with at most a comment in parentheses after it. So
+  `Yes, score=7.3` and `5.2 (*****) RULE_A` are then reported as not numbers.
+- Otherwise it's the longest number after the first TEXT and any spaces, tabs or folds. So `4.5.`,
+  `4.5/15`, `4.5,6` and `4.5pts` all give 4.5. If no number is there, the message is left out, and
+  neither a later TEXT nor the whole value is tried.
+- That number can't be the start of one in a form that scores don't have: a whole number with a comma
+  and a digit after it (`7,3`), a number with a further point and a digit (`7.5.1`), or hex (`0x1F`).
+- TEXT is looked for in the unfolded value, even inside a word or a comment. If `--score-after` is
+  repeated, the last one counts.
 - If the score header is repeated, the top one counts, even if a sender wrote it.
 - A score's digits past the 18th decimal place are dropped, and one with more than 19 digits before
   the point is reported as too large.
