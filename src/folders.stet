@@ -10,7 +10,14 @@ import ./selection { Label, Message }
 pub data Mail { messages: List<Message> = [], deleted: Size = 0 }
 
 // Only one message's bytes are in memory at a time.
-pub fn Mail.add_folder(edit self, path: Path, name: Str, label: Label, score_header: Str) {
+pub fn Mail.add_folder(
+  edit self,
+  path: Path,
+  name: Str,
+  label: Label,
+  score_header: Str,
+  score_after: Str?,
+) {
   var file = io.reader(path), reader = mbox.Reader.new(), number = 0
   reader.max_message_bytes = system.no_limit
   loop {
@@ -23,7 +30,7 @@ pub fn Mail.add_folder(edit self, path: Path, name: Str, label: Label, score_hea
     if is_deleted(mime.Headers.parse(message.bytes)) {
       @deleted += 1
     } else {
-      facts = messages.inspect(message.bytes, score_header)
+      facts = messages.inspect(message.bytes, score_header, score_after)
       @messages.push(Message { folder: name, number, label, facts })
     }
   }

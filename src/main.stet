@@ -14,6 +14,7 @@ import ./thresholds { Question }
 data Options {
   folders: List<Folder>,
   header: HeaderName = "X-Spam-Score",   // the header that holds the score
+  score_after: Text?,                    // the score is the number after this text in that header
   band_width: bands.Width = scores.one,  // the width of a score band
   questions: List<Question>,
   list_lost: Bool,  // list the wanted mail that's lost at the lowest threshold
@@ -33,7 +34,7 @@ type HeaderName = Text
     "has to be a header's name, with no colon"
 
 Options is cli.Cli {
-  header as "--header NAME", band_width as "--band-width WIDTH"
+  header as "--header NAME", score_after as "--score-after TEXT", band_width as "--band-width WIDTH"
 }
 
 Folder is cli.Cli {
@@ -61,7 +62,13 @@ fn read_mail(options: Options) -> Mail {
       :more(named) => named
     }
 
-    mail.add_folder(file.path(), file.text(), label, options.header) catch mbox.FormatError(_) {
+    mail.add_folder(
+      file.path(),
+      file.text(),
+      label,
+      options.header,
+      options.score_after,
+    ) catch mbox.FormatError(_) {
       fail NotMbox { name: file.text() }
     }
   }

@@ -10,22 +10,28 @@ pub type Reading = scored(Score) | missing | not_a_number(Text) | too_large(Text
 
 pub data Facts { id: Text?, score: Reading, is_forwarded: Bool }
 
-pub fn inspect(bytes: [u8], score_header: Str) -> Facts {
+// `score_after` is the text that comes before the score in its header's value.
+pub fn inspect(bytes: [u8], score_header: Str, score_after: Str? = none) -> Facts {
   (message, is_whole) = forwarding.parse(bytes)
   id = message_ids.read(message.headers)
   is_forwarded = forwarding.is_forwarded(message) catch TooDeep(_) {
     return Facts { id, score: :unchecked, is_forwarded: false }
   }
 
-  score = if is_whole { read_score(message.headers, score_header) } else { Reading.unchecked }
+  score = if is_whole {
+    read_score(message.headers, score_header, score_after)
+  } else {
+    Reading.unchecked
+  }
+
   Facts { id, score, is_forwarded }
 }
 
 // Each delivery adds its fields at the top, so the first one is the latest filter's.
-fn read_score(headers: mime.Headers, name: Str) -> Reading {
+fn read_score(headers: mime.Headers, name: Str, score_after: Str?) -> Reading {
   field = headers.get(name) else return :missing
   value = field.utf8_lossy()
-  score = scores.parse(without_comment(value)) catch e {
+  score = parse_value(value, score_after) catch e {
     return match e {
       :not_a_number => :not_a_number(value)
       :too_large => :too_large(value)
@@ -33,6 +39,15 @@ fn read_score(headers: mime.Headers, name: Str) -> Reading {
   }
 
   :scored(score)
+}
+
+// A value without the text is read whole, since older mail has a bare number in the same header.
+fn parse_value(value: Str, score_after: Str?) -> Score {
+  if score_after is some(text) and value.find_bytes(text) is some(at) {
+    return scores.parse_start(value[at + text.size..].trim_start())
+  }
+
+  scores.parse(without_comment(value))
 }
 
 // Exim writes a score with a comment after it, as in "7.3 (+++++++)".

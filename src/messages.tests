@@ -181,3 +181,36 @@ test "a message takes memory in proportion to its size, whatever it repeats" {
   expect facts_within(mail, 200 * mail.size)
     == Facts { id: none, score: scored("7"), is_forwarded: false }
 }
+
+fn score_after(text: Str, value: Str) -> Reading {
+  inspect("X-Spam-Score: {value}\n\n", "X-Spam-Score", text).score
+}
+
+test "the score is the number after the first TEXT" {
+  (text, value) = each(
+    ("score=", "Yes, score=7.3 required=5.0 tests=BAYES_99"),
+    ("score=", "SCORE=1 (required_score=7.3) score=9"),
+    ("score=", "1 (score=7.3)"),
+    ("score=", "Yes,\n\tscore= \t\r\n 7.3"),
+    ("Yes, score=", "Yes,\n score=7.3"),
+    ("[", "default: False [7.30 / 15.00]; A(1.00)[2]"),
+    (".*", "1 .*7.3"),
+    ("évalué à", "évalué à 7.3°"),
+    ("", "7.3 / 15.0"),
+    ("", "\n\t7.3 (open"),
+  )
+
+  expect score_after(text, value) == scored("7.3")
+}
+
+test "if no usable number follows the first TEXT, the whole value is kept for the report" {
+  value = each("score=", "score= required=5", "score=high score=7", "score=(7)", "7 (score=n/a)")
+  expect score_after("score=", value) == :not_a_number(value)
+  expect score_after("", each("", " ")) == :not_a_number("")
+  expect score_after("score=", "Yes, score=1e400 x") == :too_large("Yes, score=1e400 x")
+}
+
+test "a value without TEXT is read as it is without the option" {
+  value = each("7.3", "7.3 (+++)", "7.3 / 15.0", "Score=7.3", "score =7.3", "1e400", "")
+  expect score_after("score=", value) == facts("X-Spam-Score: {value}\n\n").score
+}

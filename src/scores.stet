@@ -28,6 +28,26 @@ pub fn parse(text: Str) -> Score {
   Score(if written.is_negative { -units } else { units })
 }
 
+// Reads the longest number that the text starts with, as in "-1.9, required 6".
+pub fn parse_start(text: Str) -> Score {
+  var end = text.bytes.skip(after_sign(text, 0), digit)
+  if text.get(end) == '.' { end = text.bytes.skip(end + 1, digit) }
+  if text.get(end) is some('e' | 'E') {
+    exponent = after_sign(text, end + 1)
+    if has_digit_at(text, exponent) { end = text.bytes.skip(exponent, digit) }
+  }
+
+  parse(text[..end])
+}
+
+const digit = ascii_set("0123456789")
+
+fn after_sign(text: Str, at: Size) -> Size {
+  if text.get(at) is some('+' | '-') { at + 1 } else { at }
+}
+
+fn has_digit_at(text: Str, at: Size) -> Bool { text.get(at) is some('0'..='9') }
+
 pub Score is Shown {
   fn text(self) -> Text { decimal.text(i128(self), places).without_trailing_zeros() }
 }

@@ -25,3 +25,45 @@ test "a score has 19 digits before the point and 18 after it" {
 test "scores are ordered as numbers are" (a: i32, b: i32) {
   expect (parse("{a}e-3") < parse("{b}e-3")) == (a < b)
 }
+
+test "a number at the start of a text is read, whatever follows it" {
+  number = each("7", "+7", "7.", "-.25", "007.000", "0.7e1", "700E-2", "7.e+1", "1e-19")
+  rest = each("", " 5", ", required 6", ")", ";", ".", ". 5", "/15", "-3", "pts", "e", "e+", "é")
+  expect parse_start(number + rest) == parse(number)
+}
+
+test "a number at the start of a text has a score's limits" {
+  largest = "9999999999999999999.999999999999999999"
+  expect "{parse_start("{largest}9)")}" == largest
+  expect parse_start(each("1e19,", "-10000000000000000000 / 15")) fails :too_large
+}
+
+test "a text that doesn't start with a number has no score" {
+  expect parse_start(
+    each("", "-", ".", "-.e1", "e1", "- 7", "--7", "x7", "NaN", "é")
+  ) fails :not_a_number
+}
+
+fn outcome(read: fn() -> Score fails ScoreError) -> Text {
+  "{read()}" catch e { e.name }
+}
+
+// Tries each start of the text as a whole score, from the longest down.
+fn model_start(text: Str) -> Text {
+  for size in reverse 1..=text.size {
+    whole = outcome(() => parse(text[..size]))
+    if whole != "not_a_number" { return whole }
+  }
+
+  "not_a_number"
+}
+
+test "the start of each short text is its longest score" {
+  var texts: List<Text> = [""]
+  for _ in 0..5 {
+    texts = texts.flat_map(text => "07+-.,eEx ".char_list().map(last => "{text}{last}"))
+    for text in texts {
+      expect (text, outcome(() => parse_start(text))) == (text, model_start(text))
+    }
+  }
+}
