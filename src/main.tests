@@ -808,6 +808,17 @@ test "a value without TEXT is used if it's a bare score, and otherwise quoted wh
   })
 }
 
+test "a found score with a decimal comma is reported, and never reaches the fit" with scenarios {
+  with_values("X-Spam-Score", ["Yes, score=7,9 required=5,0", "score=6,"], ["score=-0,5"], () => {
+    result = run_command("{both} --score-after score=")
+    expect steps(result) == ["6 6 1 1 1.0000"]
+    expect rows(result, "Left out") == [
+      `junk #1 <s1@x>: the score "Yes, score=7,9 required=5,0" isn't a number`,
+      `inbox #1 <w1@x>: the score "score=-0,5" isn't a number`,
+    ]
+  })
+}
+
 test "without --score-after, a longer value isn't a score" with scenarios {
   spam = ["Yes, score=7.3 required=5.0", "7.3 / 15.0"]
   with_values("X-Spam-Status", spam, ["No, score=-1.9 required=5.0"], () => {

@@ -210,6 +210,23 @@ test "if no usable number follows the first TEXT, the whole value is kept for th
   expect score_after("score=", "Yes, score=1e400 x") == :too_large("Yes, score=1e400 x")
 }
 
+test "an empty TEXT never changes a score that's usable without it" (pieces: List<Piece>) {
+  value = each("", "7", "-.5") + pieces.map(piece => piece.text).join("")
+  for size in 0..=value.size {
+    bare = facts("X-Spam-Score: {value[..size]}\n\n").score
+    if bare is :scored(_) { expect score_after("", value[..size]) == bare }
+  }
+}
+
+table Piece | text: Str {
+  zero      | "0"
+  digits    | "25"
+  point     | "."
+  exponent  | "e-"
+  space     | " "
+  comment   | "(1,5)"
+}
+
 test "a value without TEXT is read as it is without the option" {
   value = each("7.3", "7.3 (+++)", "7.3 / 15.0", "Score=7.3", "score =7.3", "1e400", "")
   expect score_after("score=", value) == facts("X-Spam-Score: {value}\n\n").score

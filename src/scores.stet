@@ -37,7 +37,19 @@ pub fn parse_start(text: Str) -> Score {
     if has_digit_at(text, exponent) { end = text.bytes.skip(exponent, digit) }
   }
 
+  if is_cut_short(text[..end], text[end..]) { fail ScoreError.not_a_number }
   parse(text[..end])
+}
+
+// "7,3", "7.5.1" and "0x1F" aren't scores, and to read them as 7, 7.5 and 0 would make one up.
+fn is_cut_short(number: Str, rest: Str) -> Bool {
+  unsigned = number[after_sign(number, 0)..]
+  match rest.bytes {
+    [',', '0'..='9', ..] => unsigned.bytes.all(byte => byte.is_digit())
+    ['.', '0'..='9', ..] => true
+    ['x' | 'X', next, ..] => unsigned == "0" and next.to_digit(16) is not none
+    else => false
+  }
 }
 
 const digit = ascii_set("0123456789")
