@@ -24,6 +24,7 @@ expect_row 'conflicted 2000'
 expect_row '1 500 499001 49900 0.1000'
 expect_row '500.001 999.99 499990 449991 0.9000'
 expect_row '999.991 999.999 9 9 1.0000'
+mv out bare
 
 # Ten options on the same mail. 499,100 examples are wanted, so 0.01 of them is just 4,991.
 timeout 120 "$PROGRAM" --spam junk --wanted inbox --list-lost --threshold 0 --threshold 500.0005 \
@@ -36,6 +37,14 @@ expect_row 'cost 1000000 999.991 1.0000 0 0.0000 0.0000 to 0.0000 499891 1.0000'
 expect_row 'inbox #500100 <999990@x>: score 999.99'
 [ "$(grep -c '>: score ' out)" = 499100 ] || { echo "expected 499,100 lines under Lost"; exit 1; }
 
+# The same scores inside longer values give the same report.
+for name in junk inbox; do
+  sed 's/^X-Spam-Score: \(.*\)/X-Spam-Status: No, score=\1 required=5.0/' $name > longer
+  mv longer $name
+done
+timeout 120 "$PROGRAM" --spam junk --wanted inbox --header X-Spam-Status --score-after score= > out
+cmp bare out
+
 # A sender can write any number of keywords, and they mustn't take minutes to read.
 {
   printf 'From a@x Thu Jan  7 08:00:00 2027\nMessage-ID: <k@x>\nX-Spam-Score: 7\nX-Keywords:'
@@ -43,6 +52,17 @@ expect_row 'inbox #500100 <999990@x>: score 999.99'
 } > junk
 : > empty
 timeout 30 "$PROGRAM" --spam junk --wanted empty > out
+expect_row '7 7 1 1 1.0000'
+
+# Nor may a value with millions of near misses for the text, and of digits in its score.
+{
+  printf 'From a@x Thu Jan  7 08:00:00 2027\nMessage-ID: <s@x>\nX-Spam-Score:'
+  yes ' score' | head -n 2000000
+  printf ' score=7.'
+  yes 0 | head -n 10000000 | tr -d '\n'
+  printf ', required 5\n\n'
+} > junk
+timeout 30 "$PROGRAM" --spam junk --wanted empty --score-after score= > out
 expect_row '7 7 1 1 1.0000'
 
 # This folder comes through a pipe, as one that's being decompressed would.
