@@ -60,6 +60,27 @@ default. The exit code is 0 after a fit, 1 if no message could be used or a thre
 without both kinds of mail, 2 for a wrong command line or a folder that can't be read, and 3 if the
 output couldn't be written.
 
+## A score inside a longer header
+With `--score-after TEXT`, the score is the number that follows TEXT in the header's value, and the
+rest is ignored. For SpamAssassin:
+
+    X-Spam-Status: Yes, score=7.3 required=5.0 tests=BAYES_99
+    out/calibrate --spam Junk --wanted Inbox --header X-Spam-Status --score-after score=
+
+For Rspamd, with either of its headers. An empty TEXT stands for the start of the value:
+
+    X-Spamd-Result: default: False [7.30 / 15.00]; ARC_NA(0.00)[]
+    out/calibrate --spam Junk --wanted Inbox --header X-Spamd-Result --score-after '['
+
+    X-Rspamd-Score: 7.3 / 15.0
+    out/calibrate --spam Junk --wanted Inbox --header X-Rspamd-Score --score-after ''
+
+- TEXT is plain text, matched with its case. Spaces, tabs or a folded line may follow it. If it
+  starts with a dash, join it to the option, as in `'--score-after=->'`.
+- A value that doesn't have TEXT is read as it is without the option, so a bare number still counts.
+- If no number follows TEXT, the message is listed under Left out, with its whole value. So is one
+  with `7,3`, `7.5.1` or `0x1F` there, which aren't read as 7, 7.5 and 0.
+
 ## Choosing a threshold
 A threshold flags every score at or above it. Among the fit's examples, flagged wanted mail is
 *lost*, and unflagged spam is *missed*. These three options can be mixed and repeated:
@@ -104,6 +125,8 @@ the spam.
 - **Forged headers.** The top score header counts, so a sender chooses the score if your filter adds
   its own below theirs. If your mail program keeps a sender's headers, `X-Status: D` gets that
   message counted as deleted, and a false Content-Length can hide the messages after it.
+- **TEXT that matches too early.** The first match counts, even inside a word, so `score=` finds 5 in
+  `required_score=5 score=7.3`. Give more of the text, such as `' score='`.
 - **Damaged folders.** A folder that's cut off or damaged is read as far as it goes, with no warning.
   Messages can go missing, and a score of `15.5` can be cut to 1. Compare `messages read` with your
   mail program's count.
@@ -153,6 +176,7 @@ Of the report:
 
 ## What's only tested
 - Reading the command line, the folders, the headers, the scores and the marks of deletion.
+- Finding a score with `--score-after`, and that it gives the same report as the bare score would.
 - Recognizing forwards. A forward's score is kept out of the fit only if it's recognized, by the
   signs that NOTES.md lists. All the mail in the tests is made up.
 - The 95% intervals, and the scores that are printed as the ends of rows and bands.

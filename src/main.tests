@@ -908,3 +908,18 @@ test "the README's thresholds print what it says" with scenarios {
     )
   })
 }
+
+test "each of the README's commands with --score-after reads the header above it" with scenarios {
+  lines = readme.lines()
+  commands = lines.count(line => line.starts_with("    out/") and line.contains("--score-after"))
+  expect commands == 3
+  with_folders("", "", () => {
+    write_file("Inbox", "")
+    for at, line in lines {
+      arguments = line.strip_prefix("    out/calibrate ") else continue
+      if not arguments.contains("--score-after") { continue }
+      write_file("Junk", entry("Message-ID: <a>\n{lines[at - 1].trim()}\n"))
+      expect steps(run_command(arguments)) == ["7.3 7.3 1 1 1.0000"]
+    }
+  })
+}
