@@ -132,21 +132,22 @@ the spam.
   mail program's count.
 
 ## What's proved
-The proofs start from what was read of each message that isn't marked as deleted: its Message-ID,
-its score, its label and whether it's a forward. Apart from the fit's and the rounding's, they don't
-rule out a crash.
+The proofs cover the work between reading the mail and printing the report. They take each message's
+Message-ID, score and label, and whether it's a forward or deleted, as they were read. So they can't
+tell if a score was misread, a forward was missed or two Message-IDs were taken for one. They rule
+out a crash only in the fit and in rounding a probability.
 
 Of the choice of examples:
-- A Message-ID is a conflict exactly when it has both labels, and then it gives no example.
-- Any other gives one example if it has a copy with a score that isn't a forward, and otherwise none.
-  The example has the score and label of the first such copy.
+- A Message-ID is a conflict exactly when it's filed as both spam and wanted, and then it gives no
+  example.
+- Any other Message-ID gives one example, with the score and label of its first usable copy, or none
+  if it has no such copy. A copy is usable if it has a score and isn't a forward.
 
-Of the fit, which is of just those examples:
-- The probability rises with the score, and lies from 0 to 1.
+Of the fit, which uses just those examples:
+- The probability never falls as the score rises, and lies from 0 to 1.
 - Each row's counts are exactly those of the examples in its range, and every example is in one row.
-- No row could be split into two whose probabilities rise, and no other fit that never falls has a
-  smaller squared error on any row's examples. So it's the isotonic fit.
-- The weighted mean of the probabilities, as exact fractions, is the examples' spam fraction.
+- It's the isotonic fit: no other fit that never falls has a smaller squared error.
+- Before they're rounded, the examples' probabilities average to exactly their spam fraction.
 
 Of the bands:
 - Each has the given width and starts at a multiple of it, and every example is in exactly one.
@@ -154,28 +155,29 @@ Of the bands:
   probabilities, taken to 15 places and then rounded to four.
 
 Of the thresholds:
-- If the examples have both labels, each option gets an answer, in order. Its lost and missed counts
-  are exactly those of the examples.
-- A chosen threshold is an example's score or `none`, and never loses more than `--max-lost` allows.
-  No other threshold, at any score, serves its option better, and none that's higher serves it as well.
-- The examples picked for Lost are exactly those that the threshold loses, each once, by falling score
-  and then in reading order. The message that's recorded for each is the copy that the fit used.
-  Turning them into lines is only tested.
+- If there's both spam and wanted mail among the examples, each option gets an answer, in order. Its
+  lost and missed counts are exactly those of the examples.
+- A chosen threshold is an example's score or `none`, and one that `--max-lost` chooses never loses
+  more than it allows. No other threshold serves the option better, and a tie goes to the highest.
+- The examples picked for Lost are exactly those that a threshold loses, each once, with the highest
+  score first and ties in reading order. Each is traced to the copy that the fit used.
 
 Of the report:
-- The cells under `examples` and `spam` spell those counts, and those under `probability` and
-  `observed` spell their ratio to four places. The cells under `probability` and `fitted` spell
-  numbers from 0 to 1 that never fall from one row to the next. These proofs stop at the cells,
-  before they're laid out as tables.
-- The cells under `lost` and `missed` spell those counts, and the two shares spell their ratios to
-  four places. This too stops at the cells.
-- The counts for the summary's rows add up to the number of messages read.
-- The report's text has a line for each message that's a forward, has no Message-ID, or has a score
-  that's missing or unusable, and for each copy of a conflicted Message-ID. The proof stops at the
-  function that words a line, so that the line names the message and its reason is only tested.
+- In Calibration and Reliability, `examples` and `spam` show those counts. Calibration's
+  `probability` and Reliability's `observed` show the share that's spam, to four places.
+- Calibration's `probability` and Reliability's `fitted` stay from 0 to 1 after rounding, and never
+  fall from one row to the next.
+- In Thresholds, `lost` and `missed` show those counts, and the shares are right to four places.
+- The summary's counts add up to the number of messages read.
+- Each message that's a forward, or has no Message-ID or no usable score, gets a line. So does
+  each copy of a conflicted Message-ID.
+
+These proofs don't cover the tables' layout, what a listed message's line says, or how a score is
+printed. So choosing the `threshold` that you'd copy into your filter is proved, but printing it is
+only tested.
 
 ## What's only tested
-- Reading the command line, the folders, the headers, the scores and the marks of deletion.
+- Reading the command line, the folders, the Message-IDs, the scores and the marks of deletion.
 - Finding a score with `--score-after`, and that it gives the same report as the bare score would.
 - Recognizing forwards. A forward's score is kept out of the fit only if it's recognized, by the
   signs that NOTES.md lists. All the mail in the tests is made up.
@@ -184,6 +186,7 @@ Of the report:
   threshold, and that asking about thresholds changes no other section.
 - That each of the summary's counts is beside the right title, its spam fraction, and that nothing
   else is listed as a conflict or as left out.
+- That each line of Lost, Conflicts and Left out names its message, with the right score or reason.
 - Laying out the tables, writing the report, and the exit codes.
 
 One test runs a million small messages, which take about 3 seconds and 290 MB. Ten threshold
