@@ -1,10 +1,7 @@
 # Notes
 
 ## Open questions
-- Should `--score-after score=` read `score=7,3` as 7? The ticket lets punctuation follow the number
-  and ignores the rest, but `7,3` isn't a number today, and 7 isn't what the filter meant. So rule 6
-  wins, and it's reported and left out, as `7.5.1` and `0x1F` are. The cost is that a list such as
-  `7,5`, meaning a score of 7 and a limit of 5, is left out too.
+None.
 
 ## Rules that must always hold
 1. A higher score never gets a lower probability, and every probability is between 0 and 1.
@@ -22,6 +19,7 @@
     Thresholds nor Lost.
 11. A score that `--score-after` finds gives the same report as that score alone in the header would,
     and a run without that option never looks for a score inside a longer value.
+12. A score that's used is the one that the filter wrote, however its header is encoded.
 
 ## Other rules
 - Without `--score-after`, or if the value doesn't have its TEXT, a score is the header's whole value,
@@ -32,8 +30,11 @@
   neither a later TEXT nor the whole value is tried.
 - That number can't be the start of one in a form that scores don't have: a whole number with a comma
   and a digit after it (`7,3`), a number with a further point and a digit (`7.5.1`), or hex (`0x1F`).
-- TEXT is looked for in the unfolded value, even inside a word or a comment. If `--score-after` is
-  repeated, the last one counts.
+- TEXT is looked for in the unfolded and decoded value, even inside a word or a comment. If
+  `--score-after` is repeated, the last one counts.
+- An encoded word (RFC 2047) stays encoded if it's damaged, is encoded twice or has an unknown
+  charset. The score is then not a number if it's in that word or runs into it, or if the word may
+  hide the first TEXT. A damaged word always may, and another does if it has TEXT when read as ASCII.
 - If the score header is repeated, the top one counts, even if a sender wrote it.
 - A score's digits past the 18th decimal place are dropped, and one with more than 19 digits before
   the point is reported as too large.

@@ -60,6 +60,9 @@ default. The exit code is 0 after a fit, 1 if no message could be used or a thre
 without both kinds of mail, 2 for a wrong command line or a folder that can't be read, and 3 if the
 output couldn't be written.
 
+A score header that's encoded, as in `=?utf-8?q?17=2E3?=`, is read as the text that it stands for.
+If the score is in a part that can't be decoded, the message is listed under Left out.
+
 ## A score inside a longer header
 With `--score-after TEXT`, the score is the number that follows TEXT in the header's value, and the
 rest is ignored. For SpamAssassin:
@@ -178,7 +181,8 @@ only tested.
 
 ## What's only tested
 - Reading the command line, the folders, the Message-IDs, the scores and the marks of deletion.
-- Finding a score with `--score-after`, and that it gives the same report as the bare score would.
+- Decoding a score header, finding a score with `--score-after`, and that it gives the same report as
+  the bare score would.
 - Recognizing forwards. A forward's score is kept out of the fit only if it's recognized, by the
   signs that NOTES.md lists. All the mail in the tests is made up.
 - The 95% intervals, and the scores that are printed as the ends of rows and bands.

@@ -1,11 +1,13 @@
 // What the calibration needs to know about one message, read from its bytes.
 import extra/mime
+import ./encoded_words
 import ./forwarding
 import ./message_ids
 import ./scores { Score }
 
-// What a message's score header holds. The texts are the header's value. `unchecked` means that
-// the message is too intricate to read in full, so its score may be a forwarded copy's.
+// What a message's score header holds. The texts are the header's value, as it's written.
+// `unchecked` means that the message is too intricate to read in full, so its score may be a
+// forwarded copy's.
 pub type Reading = scored(Score) | missing | not_a_number(Text) | too_large(Text) | unchecked
 
 pub data Facts { id: Text?, score: Reading, is_forwarded: Bool }
@@ -31,7 +33,7 @@ pub fn inspect(bytes: [u8], score_header: Str, score_after: Str? = none) -> Fact
 fn read_score(headers: mime.Headers, name: Str, score_after: Str?) -> Reading {
   field = headers.get(name) else return :missing
   value = field.utf8_lossy()
-  score = parse_value(value, score_after) catch e {
+  score = parse_encoded(value, score_after) catch e {
     return match e {
       :not_a_number => :not_a_number(value)
       :too_large => :too_large(value)
@@ -39,6 +41,19 @@ fn read_score(headers: mime.Headers, name: Str, score_after: Str?) -> Reading {
   }
 
   :scored(score)
+}
+
+// There's no score if it could depend on text that's still encoded.
+fn parse_encoded(value: Str, score_after: Str?) -> Score {
+  texts =
+    encoded_words.readings(value, score_after else "") else fail scores.ScoreError.not_a_number
+  score = parse_value(texts[0].trim(), score_after)
+  for text in texts[1..] {
+    is_same = (parse_value(text.trim(), score_after) == score) catch _ { false }
+    if not is_same { fail scores.ScoreError.not_a_number }
+  }
+
+  score
 }
 
 // A value without the text is read whole, since older mail has a bare number in the same header.

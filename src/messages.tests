@@ -262,8 +262,8 @@ fn Form.write(self, text: Str) -> Text {
     :q => "=?utf-8?q?{q_encoded(text)}?="
     :base64 => "=?ISO-8859-1?B?{codec.base64(text)}?="
     :utf16 => "=?utf-16be?b?{codec.base64(text.bytes.flat_map(byte => [u8(0), byte]))}?="
-    :unknown_q => "=?x-unknown?Q?{q_encoded(text)}?="
-    :unknown_base64 => "=?x-unknown?b?{codec.base64(text)}?="
+    :unknown_q => "=?x-made-up?Q?{q_encoded(text)}?="
+    :unknown_base64 => "=?x-made-up?b?{codec.base64(text)}?="
     :unknown_encoding => "=?utf-8?x?{q_encoded(text)}?="
     :unclosed => "=?utf-8?q?{q_encoded(text)}"
     :split_escape => "=?utf-8?q?{q_encoded(text)}=2?="
@@ -324,10 +324,15 @@ test "a score is never taken from text that's still encoded" {
     form.write("Yes, score=17.3") + " old_score=9",
     "Yes, score=" + form.write("1"),
     "Yes, score=1" + form.write("7.3"),
+    "Yes, score=1" + form.write("7.3 required=5.0 tests=BAYES_99"),
     Form.q.write("Yes, score=1") + " " + form.write("7.3"),
     "=?utf-8?q?score=3?= =?utf-8?q?D17?=",
     "=?utf-8?q?why?=2C_score=3D17?=",
-    "=?utf-8?q?score=17.3?= old_score=9",
+    "=?utf-8?q?score=7.3?= old_score=9",
+    "=?x-made-up?q?sco?= =?x-made-up?q?re=3D17?= old_score=9",
+    "=?utf-8?q?Yes=2C_sco=2?= =?utf-8?q?re=3D17_old_score=3D9?=",
+    "=?utf-8?q?Yes=2C_sco =?x-made-up?q?re=3D17?= old_score=9",
+    "=?x-made-up?q?score=3D2?= =?utf-8?q?0 =?utf-8?q?_old_score=3D2?=",
     "=?utf-8?b?c2NvcmU9MTcuM?=",
   )
 
@@ -337,6 +342,15 @@ test "a score is never taken from text that's still encoded" {
 
 test "text that's still encoded doesn't spoil a score that's apart from it" {
   word = each(Form.all.filter(form => form != :unclosed)).write("Oui")
-  value = each("score=7.3 {word}", "{word} score=7.3", "7.3 ({word})", "a=? b=?? score=7.3 c?=")
-  expect score_after("score=", value) == scored("7.3")
+  expect score_after("score=", "score=7.3 {word}") == scored("7.3")
+  expect facts("X-Spam-Score: 7.3 ({word})\n\n").score == scored("7.3")
+  expect score_after("score=", "a=? b=?? score=7.3 c?=") == scored("7.3")
+}
+
+test "a word before the score spoils it only if it's damaged, and so may have held TEXT" {
+  form = each(Form.all)
+  value = "{form.write("Oui")} score=7.3"
+  is_damaged = form is :unknown_encoding | :unclosed | :split_escape | :damaged_base64
+  expect score_after("score=", value)
+    == if is_damaged { Reading.not_a_number(value) } else { scored("7.3") }
 }
