@@ -908,6 +908,31 @@ test "an encoded score is read without --score-after too" with scenarios {
   })
 }
 
+test "Message-IDs that hold the same bracketed address are different messages" with scenarios {
+  junk = mail("1799308800.Shop <news@shop.example>", "7")
+    + mail("1799308801.Shop <news@shop.example>", "8")
+    + mail("1799308802.Shop <news@shop.example>", "9")
+    + mail("1799308801.Shop <news@shop.example>", "20")
+    + mail("<news@shop.example>.1@mta", "6")
+  inbox = mail("1799400000.Shop <news@shop.example>", "1") + mail("<news@shop.example>.2@mta", "2")
+  with_folders(junk, inbox, () => {
+    result = run_command(both)
+    expect steps(result) == ["1 2 2 0 0.0000", "6 9 4 4 1.0000"]
+    expect rows(result, "Summary").has("repeated Message-ID 1")
+  })
+}
+
+test "doubled brackets, a comment or a second ID don't make another message" with scenarios {
+  repeats = ["<<a@x>>", "<a@x> (note)", "<a@x> <b@x>"].map(
+    value => entry("Message-ID: {value}\nX-Spam-Score: 8\n")
+  )
+  with_folders(mail("a@x", "7") + repeats.join(""), mail("b@x", "1"), () => {
+    result = run_command(both)
+    expect steps(result) == ["1 1 1 0 0.0000", "7 7 1 1 1.0000"]
+    expect rows(result, "Summary").has("repeated Message-ID 3")
+  })
+}
+
 const readme: Str = embed "../README.md"
 const examples = embed "../example/"
 
