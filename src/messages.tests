@@ -98,6 +98,46 @@ test "brackets, comments and folds never change a Message-ID, or make one" (
   expect facts("Message-ID:{value}\n\n").id == number.map(n => "{n}@x")
 }
 
+fn id_of(value: Str) -> Text? { facts("Message-ID: {value}\n\n").id }
+
+// What a careless sender might put in a Message-ID.
+table Scrap   | text: Str {
+  word        | "Shop"
+  domain      | "@x"
+  address     | "<n@s>"
+  named       | " Shop <n@s>"
+  opening     | "<a"
+  closing     | "a>."
+  quoted      | `"a(b)>c"`
+  literal     | "[1.2]"
+  parenthesis | "a)"
+}
+
+fn scraps(pieces: [Scrap]) -> Text { pieces.map(piece => piece.text).join("") }
+
+test "different Message-IDs are never taken for one, whatever is around the difference" (
+  before: List<Scrap>,
+  after: List<Scrap>,
+) {
+  // Once all its brackets are closed, a space or another bracket would start a second ID.
+  opening = "<".repeat(each(0, 1) + scraps(before + after).count(">"))
+  closing = each("", ">", ">>", "> (note)", "> <b@x>")
+  ids = [1, 2].map(n => id_of("{opening}{scraps(before)}{n}{scraps(after)}{closing}"))
+  expect ids[0] != ids[1]
+}
+
+test "a Message-ID's own brackets count, even if they're unbalanced or it has no outer ones" {
+  written = each("#.Shop <n@s>", "<n@s>.#@mta", "a>#@x", "#<a@x", "a -> #@x", `"a>b#"@x`, "a)(#@x")
+  value = each("<{written}>", "{written}")
+  expect id_of(value.replace("#", "1")) != id_of(value.replace("#", "2"))
+  expect id_of(value) == id_of(each("<{written}>", "<<{written}>>"))
+}
+
+test "what follows a whole Message-ID isn't part of it" {
+  rest = each("<b@x>", ", <b@x>", ";", ".", ">", " by postmaster", "(open", "\nstray\nTo: a@x")
+  expect id_of(each("", "<> ") + "<a@x>{rest}") == "a@x"
+}
+
 test "Message-IDs that aren't UTF-8 stay apart" {
   ids = [u8(0xe8), 0xe9].map(byte => inspect(concat(["Message-ID: <", [byte], "@x>\n\n"]), "X").id)
   expect ids[0] != ids[1]
