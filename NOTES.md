@@ -1,7 +1,9 @@
 # Notes
 
 ## Open questions
-None.
+- Is text outside a Message-ID's brackets part of it? Text before them is taken to be, since
+  `1.Shop <a@x>` and `2.Shop <a@x>` would otherwise be merged (rule 13), so `Shop <a@x>` doesn't match
+  `<a@x>`. Words after them are taken for a remark, so `<a@x> 1` and `<a@x> 2` both match `<a@x>`.
 
 ## Rules that must always hold
 1. A higher score never gets a lower probability, and every probability is between 0 and 1.
@@ -20,6 +22,7 @@ None.
 11. A score that `--score-after` finds gives the same report as that score alone in the header would,
     and a run without that option never looks for a score inside a longer value.
 12. A score that's used is the one that the filter wrote, however its header is encoded.
+13. Different Message-IDs are never merged.
 
 ## Other rules
 - Without `--score-after`, or if the value doesn't have its TEXT, a score is the header's whole value,
@@ -38,7 +41,10 @@ None.
 - If the score header is repeated, the top one counts, even if a sender wrote it.
 - A score's digits past the 18th decimal place are dropped, and one with more than 19 digits before
   the point is reported as too large.
-- Message-IDs are compared with their case, and without their angle brackets, spaces or comments.
+- Message-IDs are compared with their case, and without their outer angle brackets, spaces or
+  comments. Brackets inside one count, as in `<1.Shop <a@x>>`, and are printed in pairs.
+- An ID that starts with a bracket ends where all its brackets have closed, unless it runs straight
+  on, as `<a@x>.1@mta` does. So `<a@x> <b@x>` and `<a@x>;` match `<a@x>`.
 - A message with no Message-ID is reported and left out.
 - If copies of one Message-ID differ, the first usable one counts, in the order of the command line.
 - A copy that's forwarded, redirected or has no usable score still makes a conflict.

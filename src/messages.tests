@@ -131,6 +131,12 @@ test "a Message-ID's own brackets count, even if they're unbalanced or it has no
   value = each("<{written}>", "{written}")
   expect id_of(value.replace("#", "1")) != id_of(value.replace("#", "2"))
   expect id_of(value) == id_of(each("<{written}>", "<<{written}>>"))
+  expect id_of("<a>.<1@x>") != id_of("<a>.<2@x>")
+}
+
+test "a Message-ID is named with its inner brackets" {
+  expect id_of("<1.Shop <n@s>>") == "1.Shop<n@s>"
+  expect id_of("<<n@s>.1@mta>") == "<n@s>.1@mta"
 }
 
 test "what follows a whole Message-ID isn't part of it" {
