@@ -933,6 +933,27 @@ test "doubled brackets, a comment or a second ID don't make another message" wit
   })
 }
 
+// Returns a message whose Message-ID ends in three bytes that aren't UTF-8.
+fn mail_in(charset: Str, last_byte: u8 = 0xec) -> List<u8> {
+  (before, after) = mail("0008$1@#", "7", "Content-Type: text/plain; charset={charset}\n").cut('#')
+  concat([before, [u8(0xe4), 0xee, last_byte], after else panic("the ID has a #")])
+}
+
+test "a Message-ID that isn't UTF-8 is one ID, whatever charsets its copies name" with scenarios {
+  with_folders("", "", () => {
+    write_file("junk", concat([mail_in("windows-1251"), mail_in("utf-8"), mail_in("utf-8", 0xed)]))
+    summary = rows(run_command(both), "Summary")
+    expect summary.has("repeated Message-ID 1") and summary.has("used as spam 2")
+
+    write_file("junk", mail_in("windows-1251"))
+    write_file("inbox", mail_in("utf-8"))
+    expect rows(run_command(both), "Conflicts") == [
+      "junk #1 <0008$1@\u{fffd}\u{fffd}\u{fffd}>: filed as spam",
+      "inbox #1 <0008$1@\u{fffd}\u{fffd}\u{fffd}>: filed as wanted",
+    ]
+  })
+}
+
 const readme: Str = embed "../README.md"
 const examples = embed "../example/"
 
