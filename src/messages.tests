@@ -149,6 +149,69 @@ test "Message-IDs that aren't UTF-8 stay apart" {
   expect ids[0] != ids[1]
 }
 
+// Several of these are the same letter, or are all unreadable, in one charset or another.
+type Letter = ascii | latin | cyrillic | in_utf8 | unassigned | replacement | in_escapes
+
+fn Letter.bytes(self) -> List<u8> {
+  match self {
+    :ascii => copy "e".bytes
+    :latin => [0xe9]
+    :cyrillic => [0xe4]
+    :in_utf8 => copy "é".bytes
+    :unassigned => [0x81]
+    :replacement => copy "\u{fffd}".bytes
+    :in_escapes => copy "\u{1b}$B8l\u{1b}(B)".bytes
+  }
+}
+
+table Charset | label: Str {
+  unnamed     | ""
+  utf8        | "; charset=utf-8"
+  latin       | "; charset=iso-8859-1"
+  cyrillic    | "; charset=windows-1251"
+  shift_jis   | "; charset=shift_jis"
+  escapes     | "; charset=iso-2022-jp"
+}
+
+fn id_field(id: [Letter]) -> List<u8> {
+  concat(["Message-ID: <1@", id.flat_map(letter => letter.bytes()), ">\n"])
+}
+
+fn mail_in(charset: Charset, id: [Letter]) -> List<u8> {
+  concat([id_field(id), "Content-Type: text/plain{charset.label}\n\nhi\n"])
+}
+
+type ShortId = List<Letter> where it.size <= 2
+
+test "Message-IDs match exactly when their bytes do, whatever charsets their messages name" (
+  first: ShortId,
+  other: ShortId,
+  charsets: (Charset, Charset),
+) {
+  second = each(first, other)
+  is_same = first == second
+  id = inspect(mail_in(charsets.0, first), "X").id
+  expect (id == inspect(mail_in(charsets.1, second), "X").id) == is_same
+
+  // A report is of another delivery only if the mail in it has another ID.
+  report = concat([
+    id_field(first),
+    "Content-Type: multipart/mixed; boundary=b\n\n",
+    "--b\nContent-Type: text/plain{charsets.0.label}\n\nSpam\n",
+    "--b\nContent-Type: {each("message/rfc822", "text/plain")}; x-spam-type=original\n\n",
+    mail_in(charsets.1, second),
+    "--b--\n",
+  ])
+
+  expect inspect(report, "X") == Facts { id, score: :missing, is_forwarded: not is_same }
+}
+
+test "an encoded Message-ID is decoded, unless that would lose what sets it apart" {
+  expect id_of("=?utf-8?q?=3Ca=40x=3E?=") == "a@x"
+  expect id_of("<=?utf-8?q?=E8?=@x>") != id_of("<=?utf-8?q?=E9?=@x>")
+  expect id_of("<=?utf-8?b?1?=@x>") != id_of("<=?utf-8?b?2?=@x>")
+}
+
 test "a score is found at the end of a header of several megabytes" {
   expect facts("To: {"a@x,\n ".repeat(400_000)}b@x\nX-Spam-Score: 1\n\n").score == scored("1")
 }
