@@ -22,7 +22,8 @@
 11. A score that `--score-after` finds gives the same report as that score alone in the header would,
     and a run without that option never looks for a score inside a longer value.
 12. A score that's used is the one that the filter wrote, however its header is encoded.
-13. Different Message-IDs are never merged.
+13. Whether two messages count as one depends only on their Message-ID headers, and different IDs
+    are never merged.
 
 ## Other rules
 - Without `--score-after`, or if the value doesn't have its TEXT, a score is the header's whole value,
@@ -45,6 +46,8 @@
   comments. Brackets inside one count, as in `<1.Shop <a@x>>`, and are printed in pairs.
 - An ID that starts with a bracket ends where all its brackets have closed, unless it runs straight
   on, as `<a@x>.1@mta` does. So `<a@x> <b@x>` and `<a@x>;` match `<a@x>`.
+- A Message-ID's bytes that aren't UTF-8 are compared as they are, and each is printed as `�`. Its
+  encoded words are decoded first, if all of the header can be read without loss.
 - A message with no Message-ID is reported and left out.
 - If copies of one Message-ID differ, the first usable one counts, in the order of the command line.
 - A copy that's forwarded, redirected or has no usable score still makes a conflict.

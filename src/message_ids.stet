@@ -1,17 +1,32 @@
 // Reads a message's Message-ID. mime's parse_message_ids won't do, since it finds just "a@x" in
 // "<1.Shop <a@x>>", and so takes different IDs for one.
+import system
 import extra/mime
+import ./encoded_words
 
 // Returns the ID without its comments, its spaces or its outer angle brackets, which some senders
 // leave out.
 pub fn read(headers: mime.Headers) -> Text? {
-  value = try headers.get_text("message-id")
-  text = without_comments(value)
+  // `get` would convert the value from the charset of the message's text.
+  fields = headers.fields()
+  field = try fields.first_where(each => each.name.equals_no_case_ascii("message-id"))
+  text = without_comments(as_text(field.unfolded_value()))
   id = first_id(text.trim()).trim_chars(padding).replace(" ", "").replace("\t", "")
   if id.is_empty() { none } else { with_pairs_closed(id) }
 }
 
 const padding = ascii_set("<> \t")
+
+// Unlike a charset, decode_file_name gives each byte that isn't UTF-8 a character of its own.
+fn as_text(value: [u8]) -> Text {
+  if value.utf8() is some(written)
+      and encoded_words.readings(written) is some([decoded])
+      and not decoded.contains("\u{fffd}") {
+    return system.decode_file_name(decoded)
+  }
+
+  system.decode_file_name(value)
+}
 
 // Puts a space in place of each comment. A parenthesis that's quoted or never closed starts none.
 fn without_comments(value: Str) -> Text {
