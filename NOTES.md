@@ -60,6 +60,9 @@
   `[ann@example.org: x]`. Tags before it, such as `[SPAM]`, `*** SPAM ***` or `EXT:`, are ignored.
   The German, French, Spanish, Portuguese, Italian and Dutch for Fwd: and From: count too, and so
   does any version of the text, with HTML read as it's shown.
+- In HTML, a run of spaces and line breaks is one space unless it's preformatted, blocks and `<br>`
+  start a line, and a row's cells share one. Scripts, style sheets and the title aren't shown, nor is
+  an element that has `hidden` or `display: none` and an end tag. A style sheet's rules are ignored.
 - "From:" alone makes no forward, so one that's quoted under `Fwd[2]: x`, `[Fwd] x` or
   `POSSIBLE SPAM: Fwd: x`, with no forwarding header, is used.
 - A list that adds Resent- headers has all its posts left out. Mail that a rule passed on with only

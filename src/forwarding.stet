@@ -1,8 +1,8 @@
 // Recognizes forwarded copies. The filter scored such a message when it was passed on, or on the
 // original's way to someone else, so its score doesn't belong with the label.
-import html
 import system
 import extra/mime
+import ./html_text
 import ./message_ids
 
 // Returns the message, and whether all its parts were read. Spam is often malformed, so what can be
@@ -137,18 +137,9 @@ fn is_own_text(headers: mime.Headers, position: Size) -> Bool {
 
 fn quotes_sender(part: mime.Part) -> Bool {
   source = part.text_lossy()
-  shown = if part.headers.content_type() == "text/html" { without_markup(source) } else { source }
+  shown = if part.headers.content_type() == "text/html" { html_text.read(source) } else { source }
   text = with_plain_spaces(shown).replace(" :", ":")  // French puts a space before a colon.
   sender_labels.any(label => text.contains(label))
-}
-
-fn without_markup(source: Str) -> Text {
-  var text = "", page = html.tokenizer(source)
-  while page.next() is some(token) {
-    if token is :text(piece) { text.add(piece) }
-  }
-
-  text
 }
 
 fn with_plain_spaces(text: Str) -> Text { text.replace("\u{a0}", " ").replace("\u{202f}", " ") }
