@@ -977,6 +977,24 @@ test "a sender in HTML that's never shown makes no forward" with scenarios {
   })
 }
 
+const separator = "From a@x Thu Jan  7 08:00:00 2027\n"
+
+test "a header that starts with a quoted separator is read if it has a Content-Length"
+    with scenarios {
+  junk = [("a@x", 7), ("b@x", 9)].map(((id, score)) => {
+    header = "Message-ID: <{id}>\nX-Spam-Score: {score}\nContent-Length: 3\n"
+    "{separator}>From b@x Thu Jan  7 08:00:00 2027\n{header}\nhi\n\n"
+  })
+
+  with_folders(junk.join(""), mail("a@x", "7") + mail("c@x", "1"), () => {
+    result = run_command(both)
+    expect steps(result) == ["1 1 1 0 0.0000", "9 9 1 1 1.0000"]
+    expect rows(result, "Conflicts")
+      == ["junk #1 <a@x>: filed as spam", "inbox #1 <a@x>: filed as wanted"]
+    expect not result.stdout.contains("Left out")
+  })
+}
+
 const readme: Str = embed "../README.md"
 const examples = embed "../example/"
 
