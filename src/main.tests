@@ -995,6 +995,60 @@ test "a header that starts with a quoted separator is read if it has a Content-L
   })
 }
 
+table HeaderLine | text: Str {
+  quoted         | ">From b@x Thu Jan  7 08:00:00 2027"
+  quoted_twice   | ">>From b@x Thu Jan  7 08:00:00 2027"
+  stray          | "stray >From b@x"
+  id             | "Message-ID: <a@x>"
+  other_id       | "Message-ID: <b@x>"
+  score          | "X-Spam-Score: 7"
+  redirected     | "Resent-From: b@x"
+  deleted        | "X-Status: D"
+  folder_data    | "X-IMAP: 1 2"
+}
+
+fn header_of(lines: [HeaderLine]) -> Text { lines.map(line => "{line.text}\n").join("") }
+
+type HeaderLines = List<HeaderLine> where it.size <= 4
+
+test "a correct Content-Length changes nothing in the report" (
+  outer: HeaderLines,
+  flagged: HeaderLines?,
+  is_crlf: Bool,
+) with scenarios {
+  ending = if is_crlf { "\r\n" } else { "\n" }
+  var header = header_of(outer), body = "hi\n"
+  if flagged is some(inner) {
+    header.add("Content-Type: message/rfc822; x-spam-type=original\n")
+    body = "{each("", ">From b@x\n")}{header_of(inner)}\nhi\n"
+  }
+
+  length = "Content-Length: {body.replace("\n", ending).size}\n"
+  with_folders("", mail("a@x", "1"), () => {
+    reports = [length, length.replace("Length", "Other")].map(field => {
+      junk = "{separator}{header}{field}\n{body}\n" + mail("c@x", "9")
+      write_file("junk", junk.replace("\n", ending))
+      run_command(both)
+    })
+
+    expect reports[0] == reports[1]
+  })
+}
+
+test "a Content-Length doesn't hide the header of the mail inside a report" with scenarios {
+  body = ">From b@x\n{resent}\nhi\n"
+  header = "Content-Type: message/rfc822; x-spam-type=original\nContent-Length: {body.size}\n"
+  with_folders("{separator}Message-ID: <a@x>\nX-Spam-Score: 7\n{header}\n{body}\n", "", () => {
+    expect rows(run_command(both), "Left out") == ["junk #1 <a@x>: forwarded copy"]
+  })
+}
+
+test "a Content-Length still keeps an unquoted separator in its message's body" with scenarios {
+  body = mail("b@x", "9")
+  junk = "{separator}Message-ID: <a@x>\nX-Spam-Score: 7\nContent-Length: {body.size}\n\n{body}\n"
+  with_folders(junk, "", () => { expect steps(run_command(both)) == ["7 7 1 1 1.0000"] })
+}
+
 const readme: Str = embed "../README.md"
 const examples = embed "../example/"
 
