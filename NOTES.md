@@ -4,6 +4,8 @@
 - Is text outside a Message-ID's brackets part of it? Text before them is taken to be, since
   `1.Shop <a@x>` and `2.Shop <a@x>` would otherwise be merged (rule 13), so `Shop <a@x>` doesn't match
   `<a@x>`. Words after them are taken for a remark, so `<a@x> 1` and `<a@x> 2` both match `<a@x>`.
+- Should a message that's saved with `>>From ` as its first line have its header read? It's listed as
+  having no score or Message-ID, with or without a Content-Length, and the ticket names only `>From `.
 
 ## Rules that must always hold
 1. A higher score never gets a lower probability, and every probability is between 0 and 1.
@@ -24,6 +26,7 @@
 12. A score that's used is the one that the filter wrote, however its header is encoded.
 13. Whether two messages count as one depends only on their Message-ID headers, and different IDs
     are never merged.
+14. A correct Content-Length never hides any of a message's headers.
 
 ## Other rules
 - Without `--score-after`, or if the value doesn't have its TEXT, a score is the header's whole value,
@@ -79,7 +82,8 @@
 - A mail program's own folder-data message, which comes first in its file and has no score, isn't
   counted or numbered. An X-IMAP header marks it, and is trusted too.
 - A Content-Length is trusted to mark where a message ends. If a sender's own ends just where a later
-  message does, the messages between aren't read.
+  message does, the messages between aren't read. With or without one, a line that starts with
+  `>From `, `>>From ` and so on loses one `>`.
 - A damaged folder is read as far as it goes, with no warning. A file that's cut off inside the score
   `15.5` gives the score 1 or 15, and a message after a separator with no date or address, such as
   `From root`, becomes part of the one before it.

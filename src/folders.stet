@@ -20,9 +20,11 @@ pub fn Mail.add_folder(
 ) {
   var file = io.reader(path), reader = mbox.Reader.new(), number = 0
   reader.max_message_bytes = system.no_limit
+  reader.keeps_quoting = true
   loop {
     is_first = reader.offset() == 0
-    message = reader.next(() => file.next()) else return
+    var message = reader.next(() => file.next()) else return
+    unquote(edit message.bytes)
     if is_first and is_folder_data(message, score_header) { continue }
     number += 1
 
@@ -34,6 +36,25 @@ pub fn Mail.add_folder(
       @messages.push(Message { folder: name, number, label, facts })
     }
   }
+}
+
+// Takes one > from each line that starts with any number of them and "From ". mbox doesn't do that
+// for a message with a correct Content-Length, and mime finds no header after a line of ">From ".
+fn unquote(edit bytes: List<u8>) {
+  var searched = 0, moved = 0, kept = 0
+  while bytes[searched..].find_bytes(">From ") is some(offset) {
+    last_mark = searched + offset
+    before = bytes[searched..last_mark].trim_end_chars(">")
+    starts_line = before.ends_with("\n") or searched + before.size == 0
+    searched = last_mark + 1
+    if starts_line {
+      bytes.copy_items(moved, kept, last_mark - moved)
+      kept += last_mark - moved
+      moved = last_mark + 1
+    }
+  }
+
+  bytes.remove_range(kept, moved)
 }
 
 // This isn't mbox's take_flags, which finds a deletion in "X-Status: Delivered".
