@@ -88,6 +88,8 @@
   `15.5` gives the score 1 or 15, and a message after a separator with no date or address, such as
   `From root`, becomes part of the one before it.
 - The summary counts a message under the first of its rows that applies. Left out gives every reason.
+- Left out quotes a score header's value as it's written, without decoding it. Each tab there is shown
+  as one space, and any other control character as `�`.
 - Probabilities and shares are printed to four places, with halves rounded up.
 - Bands have one fixed width, and start at multiples of it. A band's reliability is its observed spam
   rate, with a 95% interval, beside its mean fitted probability.

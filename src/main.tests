@@ -1049,6 +1049,25 @@ test "a Content-Length still keeps an unquoted separator in its message's body" 
   with_folders(junk, "", () => { expect steps(run_command(both)) == ["7 7 1 1 1.0000"] })
 }
 
+test "Left out shows each tab in a quoted value as one space" with scenarios {
+  spam = [
+    "Yes, score=x required=5.0\n\ttests=A",
+    "Yes,\n\tscore=7.3 required=5.0",
+    "Yes, score=7,3\trequired=5,0",
+    "score=1e99\t\t\u{b}x",
+  ]
+  with_values("X-Spam-Status", spam, ["No, score=1"], () => {
+    result = run_command("{both} --header X-Spam-Status --score-after score=")
+    expect steps(result) == ["1 1 1 0 0.0000", "7.3 7.3 1 1 1.0000"]
+    expect result.stdout.cut_text("Left out\n").1 == """
+      junk #1 <s1@x>: the score "Yes, score=x required=5.0 tests=A" isn't a number
+      junk #3 <s3@x>: the score "Yes, score=7,3 required=5,0" isn't a number
+      junk #4 <s4@x>: the score "score=1e99  \u{fffd}x" is too large
+
+      """
+  })
+}
+
 const readme: Str = embed "../README.md"
 const examples = embed "../example/"
 

@@ -335,12 +335,15 @@ fn left_out_line(message: Message) -> Text {
 
 fn explain(flaw: Flaw, facts: Facts) -> Text {
   match (flaw, facts.score) {
-    (:bad_score, :not_a_number(value)) => "the score \"{value}\" isn't a number"
-    (:bad_score, :too_large(value)) => "the score \"{value}\" is too large"
+    (:bad_score, :not_a_number(value)) => "the score {quoted(value)} isn't a number"
+    (:bad_score, :too_large(value)) => "the score {quoted(value)} is too large"
     (:bad_score, :unchecked) => "its parts are too intricate to rule out a forward"
     else => flaw.title
   }
 }
+
+// Headers are often folded with a tab, which would look like damage as a control character.
+fn quoted(value: Str) -> Text { "\"{value.replace("\t", " ")}\"" }
 
 // These lines aren't a table, where one sender's enormous Message-ID would widen every row.
 fn line(message: Message, remark: Str) -> Text {
