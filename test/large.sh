@@ -65,6 +65,18 @@ expect_row '7 7 1 1 1.0000'
 timeout 30 "$PROGRAM" --spam junk --wanted empty --score-after score= > out
 expect_row '7 7 1 1 1.0000'
 
+# Nor may a message with a million brackets, encoded words, open tags and quoted lines.
+{
+  printf 'From a@x Thu Jan  7 08:00:00 2027\nSubject: Fwd: x\nContent-Type: text/html\nMessage-ID: <'
+  yes ' a>b<(c' | head -n 1000000
+  printf 'X-Spam-Score: =?utf-8?q?score=3D7_?=\n'
+  yes ' =?utf-8?q?a?= =?made-up?q?b?= =?utf-8?b?!?= =?c' | head -n 250000
+  printf '\n'
+  yes '>From <b>a</i><p hidden>From:</p>' | head -n 1000000
+} > junk
+timeout 30 "$PROGRAM" --spam junk --wanted empty --score-after score= > out
+expect_row '7 7 1 1 1.0000'
+
 # This folder comes through a pipe, as one that's being decompressed would.
 {
   printf 'From a@x Thu Jan  7 08:00:00 2027\nMessage-ID: <big@x>\nX-Spam-Score: 7\n\n'
