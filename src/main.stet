@@ -76,7 +76,7 @@ fn read_mail(options: Options) -> Mail {
   mail
 }
 
-fn main() -> u8 {
+pub fn main() -> u8 {
   options = cli.read<Options>("calibrate") catch e { return cli.report(e) }
   mail = read_mail(options) catch e { return io.report(2, "calibrate: {e}") }
   chosen = selection.select(mail.messages)

@@ -1,28 +1,10 @@
 // These tests run the real main on a simulated machine.
 import server/scenarios { CommandResult, run_command, start_command, write_file }
-
-// Runs a test's commands on a machine that has the folders "junk" and "inbox".
-fn with_folders(junk: Str, inbox: Str, scene: fn()) {
-  scenarios.run(main, autostart: false, files: [("junk", junk), ("inbox", inbox)], scene)
+import ./commands {
+  added_by, both, refusal, rows, run_on_bare, steps, usage_error, with_folders, with_scores,
+  with_values,
 }
-
-const both = "--spam junk --wanted inbox"
-
-// Returns one message of an mbox file.
-fn entry(header: Str) -> Text { "From a@x Thu Jan  7 08:00:00 2027\n{header}\nbody\n\n" }
-
-fn mail(id: Str, score: Str, more_header: Str = "") -> Text {
-  entry("Message-ID: <{id}>\nX-Spam-Score: {score}\n{more_header}")
-}
-
-// Returns the rows of one of the report's sections, with single spaces between their cells.
-fn rows(result: CommandResult, title: Str) -> List<Text> {
-  section = result.stdout.split_text("\n\n").first_where(text => text.starts_with(title))
-    else panic("there's no {title} in {result.stdout}")
-  section.lines()[1..].map(line => line.words().list().join(" "))
-}
-
-fn steps(result: CommandResult) -> List<Text> { rows(result, "Calibration")[1..] }
+import ./sample_mail { entry, mail, resent, separator, stamped }
 
 test "each message takes its label from its folder" with scenarios {
   with_folders(
@@ -103,8 +85,6 @@ test "a sender can't hide a message by marking it as the folder's own data" with
     expect rows(result, "Left out") == ["junk #3: no score; no Message-ID"]
   })
 }
-
-const resent = "Resent-From: b@x\n"
 
 test "the summary accounts for every message once" with scenarios {
   junk = mail("a", "5")
@@ -197,18 +177,12 @@ test "it exits with 1 if there's nothing to fit" with scenarios {
   })
 }
 
-fn refusal(message: Str) -> CommandResult {
-  CommandResult { exit_code: 2, stderr: "calibrate: {message}\n" }
-}
-
 test "a folder that can't be read stops the run" with scenarios {
   with_folders(mail("a", "5"), "Subject: one message\n\n", () => {
     expect run_command("--spam junk --wanted x") == refusal("\"x\": no such file or folder")
     expect run_command(both) == refusal("\"inbox\": it isn't an mbox file")
   })
 }
-
-fn usage_error(message: Str) -> CommandResult { refusal("{message} (see --help)") }
 
 test "a wrong command line is refused" with scenarios {
   with_folders("", "", () => {
@@ -405,30 +379,6 @@ test "a message is used unless a mail program's own flags say that it's deleted"
     expected = if is_deleted { "marked as deleted 1" } else { "used as spam 1" }
     expect rows(run_command(both), "Summary").has(expected)
   })
-}
-
-// Returns a folder with these scores, whose Message-IDs are `prefix` and a count from 1.
-fn scoring(prefix: Str, written: Str) -> Text {
-  var folder = ""
-  for at, score in written.words().list() { folder.add(mail("{prefix}{at + 1}@x", score)) }
-  folder
-}
-
-fn with_scores(spam: Str, wanted: Str, scene: fn()) {
-  with_folders(scoring("s", spam), scoring("w", wanted), scene)
-}
-
-// Returns what these options add to the report, and checks that they change nothing else.
-fn added_by(options: Str, folders: Str = both) -> Text {
-  plain = run_command(folders).stdout
-  result = run_command("{folders} {options}")
-  expect (result.exit_code, result.stderr) == (0, "")
-  end_of_reliability =
-    plain.find_bytes("\nConflicts\n") else plain.find_bytes("\nLeft out\n") else plain.size
-  rest = result.stdout.strip_prefix(plain[..end_of_reliability] + "\n")
-    else panic("an earlier section changed in {result.stdout}")
-  rest.strip_suffix(plain[end_of_reliability..])
-    else panic("a later section changed in {result.stdout}")
 }
 
 test "--threshold tries a score in, between, below or above the fitted rows" with scenarios {
@@ -711,28 +661,6 @@ test "Thresholds and Lost agree with trying every threshold" (
   })
 }
 
-// Returns a folder with these values in one header, whose Message-IDs are as `scoring` gives them.
-fn stamped(prefix: Str, header: Str, values: [Str]) -> Text {
-  var folder = ""
-  for at, value in values {
-    folder.add(entry("Message-ID: <{prefix}{at + 1}@x>\n{header}: {value}\n"))
-  }
-
-  folder
-}
-
-fn with_values(header: Str, spam: [Str], wanted: [Str], scene: fn()) {
-  with_folders(stamped("s", header, spam), stamped("w", header, wanted), scene)
-}
-
-// Returns what the command prints for folders that have just these scores in the usual header.
-fn run_on_bare(spam: Str, wanted: Str, options: Str = "") -> CommandResult {
-  write_file("bare/junk", scoring("s", spam))
-  write_file("bare/inbox", scoring("w", wanted))
-  result = run_command("--spam bare/junk --wanted bare/inbox {options}")
-  CommandResult { ..result, stdout: result.stdout.replace("bare/", "") }
-}
-
 test "--score-after reads SpamAssassin's header" with scenarios {
   spam = [
     "Yes, score=7.3 required=5.0 tests=BAYES_99,URIBL_BLACK\n\tautolearn=no version=4.0.0",
@@ -797,7 +725,7 @@ test "a value without TEXT is used if it's a bare score, and otherwise quoted wh
     with scenarios {
   spam = ["Yes, score=7.3 required=5.0", "9.1 (+++++++++)", "Yes, Score=8.0", "Yes, hits=6.2"]
   inbox = mail("w1@x", "-1") + entry("Message-ID: <w2@x>\nX-Spam-Status: score=1\n")
-  with_folders(stamped("s", "X-Spam-Score", spam), inbox, () => {
+  with_folders(stamped("s", spam), inbox, () => {
     result = run_command("{both} --score-after score=")
     expect steps(result) == ["-1 -1 1 0 0.0000", "7.3 9.1 2 2 1.0000"]
     expect rows(result, "Left out") == [
@@ -976,8 +904,6 @@ test "a sender in HTML that's never shown makes no forward" with scenarios {
     expect rows(run_command(both), "Summary").has("used as spam 1")
   })
 }
-
-const separator = "From a@x Thu Jan  7 08:00:00 2027\n"
 
 test "a header that starts with a quoted separator is read if it has a Content-Length"
     with scenarios {

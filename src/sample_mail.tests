@@ -1,0 +1,22 @@
+// Writes the mail that the tests read.
+
+pub const separator = "From a@x Thu Jan  7 08:00:00 2027\n"
+pub const resent = "Resent-From: b@x\n"
+
+// Returns one message of an mbox file.
+pub fn entry(header: Str) -> Text { "{separator}{header}\nbody\n\n" }
+
+pub fn mail(id: Str, score: Str, more_header: Str = "") -> Text {
+  entry("Message-ID: <{id}>\nX-Spam-Score: {score}\n{more_header}")
+}
+
+// Returns a folder with these values in one header. Its Message-IDs are `prefix` and a count
+// from 1.
+pub fn stamped(prefix: Str, values: [Str], header: Str = "X-Spam-Score") -> Text {
+  var folder = ""
+  for at, value in values {
+    folder.add(entry("Message-ID: <{prefix}{at + 1}@x>\n{header}: {value}\n"))
+  }
+
+  folder
+}
