@@ -4,6 +4,9 @@ import ./commands {
   added_by, both, refusal, rows, run_on_bare, steps, usage_error, with_folders, with_scores,
   with_values,
 }
+import ./drawn_mail {
+  Asked, Drawn, Filed, Mailbox, SmallScore, above_all, folder_of, quarters, summary_row,
+}
 import ./sample_mail { entry, mail, resent, separator, stamped }
 
 test "each message takes its label from its folder" with scenarios {
@@ -205,30 +208,6 @@ test "a reader that goes away ends the tool with 141" with scenarios {
   })
 }
 
-// Generated mail has few IDs and scores, so that repeats, conflicts and ties are common.
-type SmallId = Int where 0 <= it <= 11
-type SmallScore = Int where -2 <= it <= 3
-type Kind = plain | attached | outlook | quoted | redirected | no_score | bad_score | no_id
-data Drawn { id: SmallId, score: SmallScore, kind: Kind }
-
-fn Drawn.entry(self) -> Text {
-  match @kind {
-    :plain => mail("{@id}", "{@score}")
-    :attached => mail(
-      "{@id}",
-      "{@score}",
-      "Content-Type: message/rfc822\n\nMessage-ID: <0>\nX-Spam-Score: 9\n",
-    )
-    :outlook =>
-      mail("{@id}", "{@score}", "Content-Type: application/vnd.ms-outlook; name=offer.msg\n")
-    :quoted => mail("{@id}", "{@score}", "Subject: [Fwd: offer]\n\nFrom: a@x\n")
-    :redirected => mail("{@id}", "{@score}", resent)
-    :no_score => entry("Message-ID: <{@id}>\n")
-    :bad_score => mail("{@id}", "{@score} stars")
-    :no_id => entry("X-Spam-Score: {@score}\n")
-  }
-}
-
 fn number(cell: Str) -> F64 { cell.to_float() else panic("{cell} isn't a number") }
 
 test "the printed report keeps the spec's rules" (junk: List<Drawn>, inbox: List<Drawn>)
@@ -275,55 +254,17 @@ test "the printed report keeps the spec's rules" (junk: List<Drawn>, inbox: List
   )
 }
 
-table Kind.row_title(self) -> Str? {
-  :plain     => none
-  :attached or :outlook or :quoted or :redirected => "forwarded copy"
-  :no_score  => "no score"
-  :bad_score => "unusable score"
-  :no_id     => "no Message-ID"
-}
-
-data Filed { drawn: Drawn, is_spam: Bool, is_deleted: Bool }
-
-fn Filed.has_id(self, id: Int) -> Bool {
-  not @is_deleted and @drawn.kind != :no_id and @drawn.id == id
-}
-
-// Returns the summary's row for the message at this position, in the order that they're read.
-fn summary_row(all: [Filed], at: Size) -> Str {
-  filed = all[at]
-  id = filed.drawn.id
-  if filed.is_deleted { return "marked as deleted" }
-  if filed.drawn.kind.row_title() is some(title) { return title }
-  if all.any(other => other.has_id(id) and other.is_spam != filed.is_spam) { return "conflicted" }
-  if all[..at].any(other => other.has_id(id) and other.drawn.kind == :plain) {
-    return "repeated Message-ID"
-  }
-
-  if filed.is_spam { "used as spam" } else { "used as wanted" }
-}
-
-fn folder_of(mail: [Filed]) -> Text {
-  mail
-    .map(filed => {
-      text = filed.drawn.entry()
-      if filed.is_deleted { text.replace_first("\n", "\nX-Status: D\n") } else { text }
-    })
-    .join("")
-}
-
 test "each message is in the right row of the summary, and is listed if it's unusable" (
   generated: List<Filed>,
 ) with scenarios {
-  junk = generated.filter(filed => filed.is_spam)
-  inbox = generated.filter(filed => not filed.is_spam)
-  all = junk + inbox
+  mailbox = Mailbox.of(generated)
+  all = mailbox.all()
   var expected_rows = List<Str>(), expected_lines = List<Text>()
   for at, filed in all {
     row = summary_row(all, at)
     expected_rows.push(row)
     if filed.is_deleted or filed.drawn.kind == :plain { continue }
-    place = if filed.is_spam { "junk #{at + 1}" } else { "inbox #{at + 1 - junk.size}" }
+    place = mailbox.place(at)
     expected_lines.push(match filed.drawn.kind {
       :no_id => "{place}: {row}"
       :bad_score =>
@@ -332,7 +273,7 @@ test "each message is in the right row of the summary, and is listed if it's unu
     })
   }
 
-  with_folders(folder_of(junk), folder_of(inbox), () => {
+  with_folders(folder_of(mailbox.junk), folder_of(mailbox.inbox), () => {
     result = run_command(both)
     summary = rows(result, "Summary")
     expect summary[0] == "messages read {all.size}"
@@ -557,26 +498,6 @@ test "a wrong value for a threshold's option is refused" with scenarios {
   })
 }
 
-// A drawn option's value is a count of quarters, so it can fall between scores, or make a tie.
-type QuarterScore = Int where -10 <= it <= 14
-type QuarterShare = Int where 0 <= it <= 4
-type QuarterCost = Int where 1 <= it <= 12
-type Asked = threshold(QuarterScore) | max_lost(QuarterShare) | cost(QuarterCost)
-
-const above_all = 99  // This stands for the threshold none.
-
-fn quarters(count: Int) -> Text {
-  if count == above_all { "none" } else { "{F64(count) / 4.0}" }
-}
-
-fn Asked.text(self) -> Text {
-  match self {
-    :threshold(value) => "threshold {quarters(value)}"
-    :max_lost(value) => "max-lost {quarters(value)}"
-    :cost(value) => "cost {quarters(value)}"
-  }
-}
-
 fn count_flagged(scored: [Int], threshold: Int) -> Int { scored.count(score => score >= threshold) }
 
 // Tries every threshold, whether or not an example has that score. All scores are in quarters.
@@ -602,19 +523,18 @@ test "Thresholds and Lost agree with trying every threshold" (
   others: List<Asked>,
 ) with scenarios {
   // Few of the generated messages are usable, so there are also plain ones, each with its own ID.
-  junk = generated.filter(filed => filed.is_spam)
-  inbox = generated.filter(filed => not filed.is_spam)
+  mailbox = Mailbox.of(generated)
   var spam = List<Int>(), wanted = List<Int>(), wanted_names = List<Text>()
-  all = junk + inbox
+  all = mailbox.all()
   for at, filed in all {
     if summary_row(all, at) == "used as spam" { spam.push(4 * filed.drawn.score) }
     if summary_row(all, at) == "used as wanted" {
       wanted.push(4 * filed.drawn.score)
-      wanted_names.push("inbox #{at + 1 - junk.size} <{filed.drawn.id}>")
+      wanted_names.push("{mailbox.place(at)} <{filed.drawn.id}>")
     }
   }
 
-  var more_junk = "", more_inbox = "", number = inbox.size
+  var more_junk = "", more_inbox = "", number = mailbox.inbox.size
   for at, (score, is_spam) in plain {
     if is_spam {
       more_junk.add(mail("p{at}", "{score}"))
@@ -644,7 +564,7 @@ test "Thresholds and Lost agree with trying every threshold" (
     }
   }
 
-  with_folders(folder_of(junk) + more_junk, folder_of(inbox) + more_inbox, () => {
+  with_folders(folder_of(mailbox.junk) + more_junk, folder_of(mailbox.inbox) + more_inbox, () => {
     if spam.is_empty() or wanted.is_empty() {
       result = run_command("{both} {options}")
       expect (result.exit_code, result.stdout) == (1, run_command(both).stdout)
@@ -789,9 +709,9 @@ test "found scores give the same report as bare ones" (generated: List<Filed>, a
   )
 
   // A bad score starts with a number, so the option would make it a good one.
-  mail = generated.filter(filed => filed.drawn.kind != :bad_score)
-  junk = folder_of(mail.filter(filed => filed.is_spam))
-  inbox = folder_of(mail.filter(filed => not filed.is_spam))
+  mailbox = Mailbox.of(generated.filter(filed => filed.drawn.kind != :bad_score))
+  junk = folder_of(mailbox.junk)
+  inbox = folder_of(mailbox.inbox)
   with_folders(junk, inbox, () => {
     options = "{both} --{asked.text()} --list-lost"
     bare = run_command(options)
