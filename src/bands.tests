@@ -1,4 +1,7 @@
+import server/scenarios { run_command }
+import ./commands { both, rows, with_folders }
 import ./probabilities { FourPlaces }
+import ./sample_mail { mail }
 
 fn bands_of(scored: [(Str, Bool)], width: Str) -> List<Band> {
   examples = scored.map(((score, is_spam)) => Example { score: scores.parse(score), is_spam })
@@ -80,4 +83,16 @@ test "the largest scores fit in the widest bands" {
   found = bands_of([(largest, true), ("-{largest}.5", true)], largest)
   expect found.map(band => "{band.low}..{band.high}")
     == ["-19999999999999999998..-{largest}", "{largest}..19999999999999999998"]
+}
+
+test "bands are 1 wide, unless --band-width says otherwise" with scenarios {
+  with_folders(mail("a", "1.5") + mail("b", "3"), mail("c", "1") + mail("d", "2"), () => {
+    expect rows(run_command(both), "Reliability")[1..] == [
+      "1 2 2 1 0.2500 0.5000 0.0945 to 0.9055",
+      "2 3 1 0 0.5000 0.0000 0.0000 to 0.7935",
+      "3 4 1 1 1.0000 1.0000 0.2065 to 1.0000",
+    ]
+    expect rows(run_command("{both} --band-width 3.5"), "Reliability")[1..]
+      == ["0 3.5 4 2 0.5000 0.5000 0.1500 to 0.8500"]
+  })
 }
