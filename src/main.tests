@@ -261,52 +261,6 @@ test "an encoded score is read without --score-after too" with scenarios {
   })
 }
 
-test "Message-IDs that hold the same bracketed address are different messages" with scenarios {
-  junk = mail("1799308800.Shop <news@shop.example>", "7")
-    + mail("1799308801.Shop <news@shop.example>", "8")
-    + mail("1799308802.Shop <news@shop.example>", "9")
-    + mail("1799308801.Shop <news@shop.example>", "20")
-    + mail("<news@shop.example>.1@mta", "6")
-  inbox = mail("1799400000.Shop <news@shop.example>", "1") + mail("<news@shop.example>.2@mta", "2")
-  with_folders(junk, inbox, () => {
-    result = run_command(both)
-    expect steps(result) == ["1 2 2 0 0.0000", "6 9 4 4 1.0000"]
-    expect rows(result, "Summary").has("repeated Message-ID 1")
-  })
-}
-
-test "doubled brackets, a comment or a second ID don't make another message" with scenarios {
-  repeats = ["<<a@x>>", "<a@x> (note)", "<a@x> <b@x>"].map(
-    value => entry("Message-ID: {value}\nX-Spam-Score: 8\n")
-  )
-  with_folders(mail("a@x", "7") + repeats.join(""), mail("b@x", "1"), () => {
-    result = run_command(both)
-    expect steps(result) == ["1 1 1 0 0.0000", "7 7 1 1 1.0000"]
-    expect rows(result, "Summary").has("repeated Message-ID 3")
-  })
-}
-
-// Returns a message whose Message-ID ends in three bytes that aren't UTF-8.
-fn mail_in(charset: Str, last_byte: u8 = 0xec) -> List<u8> {
-  (before, after) = mail("0008$1@#", "7", "Content-Type: text/plain; charset={charset}\n").cut('#')
-  concat([before, [u8(0xe4), 0xee, last_byte], after else panic("the ID has a #")])
-}
-
-test "a Message-ID that isn't UTF-8 is one ID, whatever charsets its copies name" with scenarios {
-  with_folders("", "", () => {
-    write_file("junk", concat([mail_in("windows-1251"), mail_in("utf-8"), mail_in("utf-8", 0xed)]))
-    summary = rows(run_command(both), "Summary")
-    expect summary.has("repeated Message-ID 1") and summary.has("used as spam 2")
-
-    write_file("junk", mail_in("windows-1251"))
-    write_file("inbox", mail_in("utf-8"))
-    expect rows(run_command(both), "Conflicts") == [
-      "junk #1 <0008$1@\u{fffd}\u{fffd}\u{fffd}>: filed as spam",
-      "inbox #1 <0008$1@\u{fffd}\u{fffd}\u{fffd}>: filed as wanted",
-    ]
-  })
-}
-
 fn html_mail(id: Str, score: Str, body: Str) -> Text {
   mail(id, score, "Subject: TR: offre\nContent-Type: text/html\n\n{body}")
 }

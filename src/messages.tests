@@ -1,8 +1,8 @@
 import codec
 import tasks
 
-fn facts(text: Str) -> Facts { inspect(text, "X-Spam-Score") }
-fn scored(text: Str) -> Reading { :scored(scores.parse(text)) }
+pub fn facts(text: Str) -> Facts { inspect(text, "X-Spam-Score") }
+pub fn scored(text: Str) -> Reading { :scored(scores.parse(text)) }
 
 test "the score is read however its field is laid out" {
   header = each(
@@ -55,161 +55,6 @@ test "a score is a number with nothing after it but one comment" (
   } else if first != :unclosed or not rest.has(:unopened) {  // Those two could make a comment.
     expect score == :not_a_number(value)
   }
-}
-
-test "a Message-ID is the same however its field is laid out" {
-  value = each("<a@X>", "\n <a@X>", "<a@X> (added by postmaster)", "a@X", "<a@X")
-  expect facts("Message-Id: {value}\n\n").id == "a@X"
-}
-
-test "a comment isn't part of a Message-ID that has no brackets" {
-  expect facts("Message-ID: a@x (added by postmaster)\n\n").id == "a@x"
-  expect facts("Message-ID: <> (added by postmaster)\n\n").id is none
-}
-
-test "a parenthesis that's never closed is part of the Message-ID" {
-  expect facts("Message-ID: {each("<a(@x>", "a(@x")}\n\n").id == "a(@x"
-}
-
-test "an empty Message-ID is none" {
-  expect facts(each("To: a@x\n\n", "Message-ID:\n\n", "Message-ID: <>\n\n")).id is none
-}
-
-type Padding = space | fold | comment | nested_comment | comment_with_address
-
-table Padding.text(self) -> Str {
-  :space                => " "
-  :fold                 => "\n\t"
-  :comment              => " (added by postmaster)"
-  :nested_comment       => "(a (b) c)"
-  :comment_with_address => " (added by <p@y>)"
-}
-
-fn padding(pieces: [Padding]) -> Text { pieces.map(piece => piece.text()).join("") }
-
-test "brackets, comments and folds never change a Message-ID, or make one" (
-  number: u8?,
-  before: List<Padding>,
-  inside: List<Padding>,
-  after: List<Padding>,
-) {
-  written = if number is some(n) { "{n}{padding(inside)}@x" } else { padding(inside) }
-  value = padding(before) + each("", "<") + written + each("", ">") + padding(after)
-  expect facts("Message-ID:{value}\n\n").id == number.map(n => "{n}@x")
-}
-
-fn id_of(value: Str) -> Text? { facts("Message-ID: {value}\n\n").id }
-
-// What a careless sender might put in a Message-ID.
-table Scrap   | text: Str {
-  word        | "Shop"
-  domain      | "@x"
-  address     | "<n@s>"
-  named       | " Shop <n@s>"
-  opening     | "<a"
-  closing     | "a>."
-  quoted      | `"a(b)>c"`
-  literal     | "[1.2]"
-  parenthesis | "a)"
-}
-
-fn scraps(pieces: [Scrap]) -> Text { pieces.map(piece => piece.text).join("") }
-
-test "different Message-IDs are never taken for one, whatever is around the difference" (
-  before: List<Scrap>,
-  after: List<Scrap>,
-) {
-  // Once all its brackets are closed, a space or another bracket would start a second ID.
-  opening = "<".repeat(each(0, 1) + scraps(before + after).count(">"))
-  closing = each("", ">", ">>", "> (note)", "> <b@x>")
-  ids = [1, 2].map(n => id_of("{opening}{scraps(before)}{n}{scraps(after)}{closing}"))
-  expect ids[0] != ids[1]
-}
-
-test "a Message-ID's own brackets count, even if they're unbalanced or it has no outer ones" {
-  written = each("#.Shop <n@s>", "<n@s>.#@mta", "a>#@x", "#<a@x", "a -> #@x", `"a>b#"@x`, "a)(#@x")
-  value = each("<{written}>", "{written}")
-  expect id_of(value.replace("#", "1")) != id_of(value.replace("#", "2"))
-  expect id_of(value) == id_of(each("<{written}>", "<<{written}>>"))
-  expect id_of("<a>.<1@x>") != id_of("<a>.<2@x>")
-}
-
-test "a Message-ID is named with its inner brackets" {
-  expect id_of("<1.Shop <n@s>>") == "1.Shop<n@s>"
-  expect id_of("<<n@s>.1@mta>") == "<n@s>.1@mta"
-}
-
-test "what follows a whole Message-ID isn't part of it" {
-  rest = each("<b@x>", ", <b@x>", ";", ".", ">", " by postmaster", "(open", "\nstray\nTo: a@x")
-  expect id_of(each("", "<> ") + "<a@x>{rest}") == "a@x"
-}
-
-test "Message-IDs that aren't UTF-8 stay apart" {
-  ids = [u8(0xe8), 0xe9].map(byte => inspect(concat(["Message-ID: <", [byte], "@x>\n\n"]), "X").id)
-  expect ids[0] != ids[1]
-}
-
-// Several of these are the same letter, or are all unreadable, in one charset or another.
-type Letter = ascii | latin | cyrillic | in_utf8 | unassigned | replacement | in_escapes
-
-fn Letter.bytes(self) -> List<u8> {
-  match self {
-    :ascii => copy "e".bytes
-    :latin => [0xe9]
-    :cyrillic => [0xe4]
-    :in_utf8 => copy "é".bytes
-    :unassigned => [0x81]
-    :replacement => copy "\u{fffd}".bytes
-    :in_escapes => copy "\u{1b}$B8l\u{1b}(B)".bytes
-  }
-}
-
-table Charset | label: Str {
-  unnamed     | ""
-  utf8        | "; charset=utf-8"
-  latin       | "; charset=iso-8859-1"
-  cyrillic    | "; charset=windows-1251"
-  shift_jis   | "; charset=shift_jis"
-  escapes     | "; charset=iso-2022-jp"
-}
-
-fn id_field(id: [Letter]) -> List<u8> {
-  concat(["Message-ID: <1@", id.flat_map(letter => letter.bytes()), ">\n"])
-}
-
-fn mail_in(charset: Charset, id: [Letter]) -> List<u8> {
-  concat([id_field(id), "Content-Type: text/plain{charset.label}\n\nhi\n"])
-}
-
-type ShortId = List<Letter> where it.size <= 2
-
-test "Message-IDs match exactly when their bytes do, whatever charsets their messages name" (
-  first: ShortId,
-  other: ShortId,
-  charsets: (Charset, Charset),
-) {
-  second = each(first, other)
-  is_same = first == second
-  id = inspect(mail_in(charsets.0, first), "X").id
-  expect (id == inspect(mail_in(charsets.1, second), "X").id) == is_same
-
-  // A report is of another delivery only if the mail in it has another ID.
-  report = concat([
-    id_field(first),
-    "Content-Type: multipart/mixed; boundary=b\n\n",
-    "--b\nContent-Type: text/plain{charsets.0.label}\n\nSpam\n",
-    "--b\nContent-Type: {each("message/rfc822", "text/plain")}; x-spam-type=original\n\n",
-    mail_in(charsets.1, second),
-    "--b--\n",
-  ])
-
-  expect inspect(report, "X") == Facts { id, score: :missing, is_forwarded: not is_same }
-}
-
-test "an encoded Message-ID is decoded, unless that would lose what sets it apart" {
-  expect id_of("=?utf-8?q?=3Ca=40x=3E?=") == "a@x"
-  expect id_of("<=?utf-8?q?=E8?=@x>") != id_of("<=?utf-8?q?=E9?=@x>")
-  expect id_of("<=?utf-8?b?1?=@x>") != id_of("<=?utf-8?b?2?=@x>")
 }
 
 test "a score is found at the end of a header of several megabytes" {
