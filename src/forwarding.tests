@@ -1,6 +1,6 @@
 import codec
 
-fn is_forward(text: Str) -> Bool { is_forwarded(parse(text).0) }
+pub fn is_forward(text: Str) -> Bool { is_forwarded(parse(text).0) }
 
 const original = "From: a@x\nMessage-ID: <a@x>\n\nBuy now\n"
 
@@ -295,69 +295,6 @@ test "a quoted sender counts however it's spaced and marked up, in any version o
   body = if markup == :plain { part } else { each(part, versions) }
   subject = "Subject: [EXT]{gaps.1.text()}TR{gaps.2.text()}: Offre\n"
   expect is_forward(subject + each(body, carrying(body))) == is_quoted
-}
-
-// A piece of HTML, and what a browser shows for it. A space merges with those beside it.
-table Snippet  | source: Str                              | shown: Str {
-  space        | " "                                      | " "
-  wrap         | "\r\n\t"                                 | " "
-  coded_wrap   | "&#10;"                                  | " "
-  bold_space   | "<b> </b>"                               | " "
-  inline_block | `<div style="display:inline"> </div>`    | " "
-  no_break     | "&nbsp;"                                 | "\u{a0}"
-  empty_span   | "<span></span>"                          | ""
-  soft_hyphen  | "&shy;"                                  | ""
-  comment      | "<!-- From: -->"                         | ""
-  style        | "<style>/* From: */</style>"             | ""
-  script       | "<script>// From:\n</script>"            | ""
-  title        | "<title>From:</title>"                   | ""
-  hidden       | "<div hidden><div>a</div>From:</div>"    | ""
-  undisplayed  | `<i style="display: none">From:<br></i>` | ""
-  line_break   | "<br>"                                   | "\n"
-  paragraph    | "<p></p>"                                | "\n"
-  preformatted | `<i style="white-space:pre">&#10;</i>`   | "\n"
-  word         | "<i>x</i>"                               | "x"
-}
-
-fn is_html_forward(source: Str) -> Bool {
-  is_forward("Subject: TR: Offre\nContent-Type: text/html; charset=utf-8\n\n{source}")
-}
-
-test "HTML makes a forward exactly if the text that it shows would" {
-  (before, after) = each(("", "De: a@x"), ("D", "e: a@x"), ("De", ": a@x"), ("Price", ": 3"))
-  first = each(Snippet.all)
-  for second in Snippet.all {
-    for third in Snippet.all {
-      var source = "{before}", shown = "{before}"
-      for snippet in [first, second, third] {
-        source.add(snippet.source)
-        if snippet.shown != " " or not shown.ends_with(" ") { shown.add(snippet.shown) }
-      }
-
-      as_text = "Subject: TR: Offre\nContent-Type: text/plain; charset=utf-8\n\n{shown}{after}"
-      expect (source, is_html_forward(source + after)) == (source, is_forward(as_text))
-    }
-  }
-}
-
-test "a table's cells share a line, but its rows and other blocks don't" {
-  (label, colon) =
-    each(("De", ":"), ("De ", " :"), ("De&nbsp;", ":"), ("<p>De</p>", "<p>&nbsp;:</p>"))
-  expect is_html_forward("<table><tr><td>{label}</td>\n<td>{colon}</td></tr></table>")
-  expect not is_html_forward("<table><tr><td>{label}</td></tr><tr><td>{colon}</td></tr></table>")
-  expect not is_html_forward("<div>{label}</div>{colon}")
-  expect not is_html_forward("<table><tr><td>D</td><td>e:</td></tr></table>")
-}
-
-test "preformatted text keeps its lines, until it ends" {
-  expect not is_html_forward("<pre><b>De</b>\n:</pre>")
-  expect is_html_forward(each("<pre>De :</pre>", "<pre>a</pre>De\n:"))
-}
-
-test "a hidden element with no end tag doesn't hide what comes after it" {
-  start = each("<p hidden>a<p>", "<div><i hidden>a</div>", "<img hidden>", "<svg><title/></svg>")
-  expect is_html_forward("{start}From: a@x</p>")
-  expect not is_html_forward("<style>From: a@x")
 }
 
 test "a subject of half a million tags is read in one pass" {

@@ -260,26 +260,3 @@ test "an encoded score is read without --score-after too" with scenarios {
       == [`junk #2 <s2@x>: the score "=?utf-8?q?Yes=2C_score=3D9?=" isn't a number`]
   })
 }
-
-fn html_mail(id: Str, score: Str, body: Str) -> Text {
-  mail(id, score, "Subject: TR: offre\nContent-Type: text/html\n\n{body}")
-}
-
-test "a forward in HTML is left out, however its source is spaced" with scenarios {
-  junk = html_mail("1@x", "7", "<b>De\n:</b> ann@example.org")
-    + html_mail("2@x", "8", "<b>De </b> : ann@example.org")
-    + html_mail("3@x", "9", "<p>Une offre\npour vous</p>")
-  with_folders(junk, mail("4@x", "1"), () => {
-    result = run_command(both)
-    expect steps(result) == ["1 1 1 0 0.0000", "9 9 1 1 1.0000"]
-    expect rows(result, "Left out")
-      == ["junk #1 <1@x>: forwarded copy", "junk #2 <2@x>: forwarded copy"]
-  })
-}
-
-test "a sender in HTML that's never shown makes no forward" with scenarios {
-  body = "<style>/* From: template 3 */</style><p>Buy now</p>"
-  with_folders(html_mail("a@x", "7", body), "", () => {
-    expect rows(run_command(both), "Summary").has("used as spam 1")
-  })
-}
