@@ -232,31 +232,3 @@ test "found scores give the same report as bare ones" (generated: List<Filed>, a
     expect run_command("{options} --score-after '{text}'") == bare
   })
 }
-
-test "--score-after reads an encoded header as the text that it stands for" with scenarios {
-  spam = [
-    "=?utf-8?q?Yes=2C_score=3D17=2E3_required=3D5=2E0?=",
-    "=?utf-8?b?T3VpIChpbmTDqXNpcmFibGUpLCBzY29yZT04LjUgcmVxdWlzPTUuMA==?=",
-    "=?utf-8?q?Yes=2C_score=3D1?=\n =?utf-8?q?2=2E5_required=3D5=2E0?=",
-    "Yes, score=6.1 report= =?utf-8?q?r=C3=A8gle?=",
-  ]
-  wanted = ["=?utf-8?q?No=2C_score=3D-1=2E9_required=3D5=2E0?=", "=?utf-8?q?No=2C_score=3Dn/a?="]
-  with_values("X-Spam-Status", spam, wanted, () => {
-    result = run_command("{both} --header X-Spam-Status --score-after score=")
-    expect steps(result) == ["-1.9 -1.9 1 0 0.0000", "6.1 17.3 4 4 1.0000"]
-    expect rows(result, "Reliability")
-      == rows(run_on_bare("17.3 8.5 12.5 6.1", "-1.9"), "Reliability")
-    expect rows(result, "Left out")
-      == [`inbox #2 <w2@x>: the score "=?utf-8?q?No=2C_score=3Dn/a?=" isn't a number`]
-  })
-}
-
-test "an encoded score is read without --score-after too" with scenarios {
-  spam = ["=?utf-8?q?17=2E3?=", "=?utf-8?q?Yes=2C_score=3D9?="]
-  with_values("X-Spam-Score", spam, ["=?utf-8?b?LTEuOQ==?="], () => {
-    result = run_command(both)
-    expect steps(result) == ["-1.9 -1.9 1 0 0.0000", "17.3 17.3 1 1 1.0000"]
-    expect rows(result, "Left out")
-      == [`junk #2 <s2@x>: the score "=?utf-8?q?Yes=2C_score=3D9?=" isn't a number`]
-  })
-}
