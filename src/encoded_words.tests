@@ -1,6 +1,7 @@
 import server/scenarios { run_command }
 import ./commands { both, rows, run_on_bare, steps, with_values }
-import ./messages { Reading, facts, inspect, score_after, scored }
+import ./messages { Reading, facts, inspect, scored }
+import ./score_headers { score_after }
 
 // How a piece of a header's value is written, and whether a reader can be sure what it stands for.
 table Form         | is_readable: Bool {
