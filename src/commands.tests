@@ -49,6 +49,11 @@ pub fn rows(result: CommandResult, title: Str) -> List<Text> {
 
 pub fn steps(result: CommandResult) -> List<Text> { rows(result, "Calibration")[1..] }
 
+// Returns the summary's counts that aren't 0, without their total.
+pub fn counts(result: CommandResult) -> List<Text> {
+  rows(result, "Summary")[1..10].filter(row => not row.ends_with(" 0"))
+}
+
 pub fn refusal(message: Str) -> CommandResult {
   CommandResult { exit_code: 2, stderr: "calibrate: {message}\n" }
 }

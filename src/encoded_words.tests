@@ -1,5 +1,5 @@
 import server/scenarios { run_command }
-import ./commands { both, rows, run_on_bare, steps, with_values }
+import ./commands { both, counts, rows, run_on_bare, steps, with_values }
 import ./messages { Reading, facts, inspect, scored }
 import ./score_headers { score_after }
 
@@ -150,5 +150,26 @@ test "an encoded score is read without --score-after too" with scenarios {
     expect steps(result) == ["-1.9 -1.9 1 0 0.0000", "17.3 17.3 1 1 1.0000"]
     expect rows(result, "Left out")
       == [`junk #2 <s2@x>: the score "=?utf-8?q?Yes=2C_score=3D9?=" isn't a number`]
+  })
+}
+
+test "a word that stays encoded leaves a message out only if the score may depend on it"
+    with scenarios {
+  spam = [
+    "=?x-made-up?q?Oui?= score=7.3",
+    "=?utf-8?q?Oui=2?= score=7.3",
+    "score=8 =?utf-8?q?Oui=2?=",
+    "score=1=?x-made-up?q?7?=",
+    "=?x-made-up?q?score=3D17?= old_score=9",
+  ]
+  with_values("X-Spam-Score", spam, ["=?utf-8?q?score=3D-1?=\n =?utf-8?q?=2E5?="], () => {
+    result = run_command("{both} --score-after score=")
+    expect counts(result) == ["unusable score 3", "used as spam 2", "used as wanted 1"]
+    expect steps(result) == ["-1.5 -1.5 1 0 0.0000", "7.3 8 2 2 1.0000"]
+    expect rows(result, "Left out") == [
+      `junk #2 <s2@x>: the score "=?utf-8?q?Oui=2?= score=7.3" isn't a number`,
+      `junk #4 <s4@x>: the score "score=1=?x-made-up?q?7?=" isn't a number`,
+      `junk #5 <s5@x>: the score "=?x-made-up?q?score=3D17?= old_score=9" isn't a number`,
+    ]
   })
 }

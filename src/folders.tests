@@ -1,5 +1,5 @@
 import server/scenarios { run_command, write_file }
-import ./commands { both, rows, steps, with_folders }
+import ./commands { both, counts, rows, steps, with_folders }
 import ./sample_mail { entry, mail, resent, separator }
 
 test "a message that was moved, and is only marked as deleted, makes no conflict" with scenarios {
@@ -68,6 +68,25 @@ test "a sender can't hide a message by marking it as the folder's own data" with
     result = run_command(both)
     expect steps(result) == ["5 6 2 2 1.0000"]
     expect rows(result, "Left out") == ["junk #3: no score; no Message-ID"]
+  })
+}
+
+test "deleted mail and the folder's data are passed over, but a lost header is listed"
+    with scenarios {
+  mark = "X-IMAP: 1 2\n"
+  junk = entry("{mark}Subject: FOLDER INTERNAL DATA\n")
+    + mail("1@x", "7", "X-Mozilla-Status: 0009\n")
+    + mail("2@x", "8", "X-Status: Delivered\n")
+    + entry(">>{separator}Message-ID: <3@x>\nX-Spam-Score: 9\n")
+  inbox =
+    mail("1@x", "7", mark) + mail("2@x", "8", "X-Status: AD\n") + entry("Message-ID: <4@x>\n{mark}")
+  with_folders(junk, inbox, () => {
+    result = run_command(both)
+    expect counts(result)
+      == ["marked as deleted 2", "no score 2", "used as spam 1", "used as wanted 1"]
+    expect steps(result) == ["7 7 1 0 0.0000", "8 8 1 1 1.0000"]
+    expect rows(result, "Left out")
+      == ["junk #3: no score; no Message-ID", "inbox #3 <4@x>: no score"]
   })
 }
 

@@ -1,4 +1,7 @@
 import codec
+import server/scenarios { run_command }
+import ./commands { both, counts, rows, steps, with_folders }
+import ./sample_mail { mail }
 
 pub fn is_forward(text: Str) -> Bool { is_forwarded(parse(text).0) }
 
@@ -125,6 +128,29 @@ test "reports around a message never change whether it's a forward" (
 
   expect is_forward(mail)
     == (content == :attached_mail or (content == :quoted_mail and says_forward))
+}
+
+// Returns SpamAssassin's report on this mail, which has the same subject.
+fn report_entry(id: Str, score: Str, subject: Str, report: Report, flagged: Str) -> Text {
+  mail(id, score, "Subject: {subject}\n" + report.of("Subject: {subject}\n{flagged}", "r"))
+}
+
+test "a report is used, unless its mail is a forward or has another Message-ID" with scenarios {
+  junk = report_entry("1@x", "12", "Fwd: offer", :attached, "Message-ID: <1@x>\n\nBuy now")
+    + report_entry("2@x", "11", "offer", :inline_text, "Message-ID: <2@x>\n\nBuy now")
+    + report_entry("3@x", "10", "offer", :attached, "Message-ID: <other@x>\n\nBuy now")
+    + report_entry("4@x", "9", "Fwd: offer", :inline_text, "Message-ID: <4@x>\n\nFrom: ann@x")
+  saved_mail = "Content-Type: application/octet-stream; name=offer.eml\n"
+  with_folders(junk, mail("5@x", "1") + mail("6@x", "2", saved_mail), () => {
+    result = run_command(both)
+    expect counts(result) == ["forwarded copy 3", "used as spam 2", "used as wanted 1"]
+    expect steps(result) == ["1 1 1 0 0.0000", "11 12 2 2 1.0000"]
+    expect rows(result, "Left out") == [
+      "junk #3 <3@x>: forwarded copy",
+      "junk #4 <4@x>: forwarded copy",
+      "inbox #2 <6@x>: forwarded copy",
+    ]
+  })
 }
 
 test "winmail.dat makes a forward only if there's a message in it" {

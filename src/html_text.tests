@@ -1,5 +1,5 @@
 import server/scenarios { run_command }
-import ./commands { both, rows, steps, with_folders }
+import ./commands { both, counts, rows, steps, with_folders }
 import ./forwarding { is_forward }
 import ./sample_mail { mail }
 
@@ -86,5 +86,25 @@ test "a sender in HTML that's never shown makes no forward" with scenarios {
   body = "<style>/* From: template 3 */</style><p>Buy now</p>"
   with_folders(html_mail("a@x", "7", body), "", () => {
     expect rows(run_command(both), "Summary").has("used as spam 1")
+  })
+}
+
+test "a forward needs one of the known labels, shown on one line" with scenarios {
+  junk = html_mail("1@x", "7", "<style>/* From: template 3 */</style><p>Buy now</p>")
+    + html_mail("2@x", "8", `<div style="display: none">From: ann</div>Buy now`)
+    + html_mail("3@x", "9", "<div>De</div>: ann")
+    + html_mail("4@x", "6", "<table><tr><td>De</td><td>: ann</td></tr></table>")
+    + html_mail("5@x", "5", "<p hidden>a<p>From: ann</p>")
+  inbox = mail("6@x", "1", "Subject: WG: Angebot\n\nAbsender: ann")
+    + mail("7@x", "2", "Subject: [EXT] WG: Angebot\n\nVon: ann")
+  with_folders(junk, inbox, () => {
+    result = run_command(both)
+    expect counts(result) == ["forwarded copy 3", "used as spam 3", "used as wanted 1"]
+    expect steps(result) == ["1 1 1 0 0.0000", "7 9 3 3 1.0000"]
+    expect rows(result, "Left out") == [
+      "junk #4 <4@x>: forwarded copy",
+      "junk #5 <5@x>: forwarded copy",
+      "inbox #2 <7@x>: forwarded copy",
+    ]
   })
 }

@@ -1,6 +1,6 @@
-// These tests run the real main on a simulated machine.
+// Tests the command line and the exit codes. Each other subject's tests are beside its module.
 import server/scenarios { run_command, start_command, write_file }
-import ./commands { both, refusal, rows, steps, usage_error, with_folders }
+import ./commands { both, refusal, steps, usage_error, with_folders }
 import ./sample_mail { mail }
 
 test "each message takes its label from its folder" with scenarios {
@@ -25,20 +25,6 @@ test "an option can be repeated, or followed by several folders" with scenarios 
     )
 
     expect steps(run_command(arguments)) == ["1 2 2 0 0.0000", "5 6 2 2 1.0000"]
-  })
-}
-
-test "a forward that's hidden past the limits on parts isn't used" with scenarios {
-  cover = each(
-    "Content-Type: multipart/mixed; boundary=b\n\n" + "--b\n\n".repeat(10_001) + "--b\n",
-    "Content-Type: message/rfc822; x-spam-type=original\n\n".repeat(200),
-  )
-
-  with_folders(mail("a", "5", cover + "Content-Type: message/rfc822\n\nTo: a@x\n"), "", () => {
-    result = run_command(both)
-    expect result.exit_code == 1
-    expect rows(result, "Left out")
-      == ["junk #1 <a>: its parts are too intricate to rule out a forward"]
   })
 }
 

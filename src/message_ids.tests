@@ -1,5 +1,5 @@
 import server/scenarios { run_command, write_file }
-import ./commands { both, rows, steps, with_folders }
+import ./commands { both, counts, rows, steps, with_folders }
 import ./messages { Facts, facts, inspect }
 import ./sample_mail { entry, mail }
 
@@ -180,6 +180,36 @@ test "doubled brackets, a comment or a second ID don't make another message" wit
     result = run_command(both)
     expect steps(result) == ["1 1 1 0 0.0000", "7 7 1 1 1.0000"]
     expect rows(result, "Summary").has("repeated Message-ID 3")
+  })
+}
+
+test "text before an ID's brackets counts, and words after them don't" with scenarios {
+  values = [
+    ("<a@x>", 7),
+    ("<a@x> 1", 8),
+    ("<a@x>;", 9),
+    ("Shop <a@x>", 6),
+    ("<<n@s>.1@mta>", 5),
+    (`<"b(1)"@x>`, 4),
+    ("<> (added by postmaster)", 3),
+    ("<n@s>.1@mta", 5),
+    (`<"b(2)"@x>`, 1),
+    ("<A@x>", 2),
+  ]
+  entries = values.map(((id, score)) => entry("Message-ID: {id}\nX-Spam-Score: {score}\n"))
+  with_folders(entries[..7].join(""), entries[7..].join(""), () => {
+    result = run_command(both)
+    expect counts(result) == [
+      "no Message-ID 1",
+      "conflicted 2",
+      "repeated Message-ID 2",
+      "used as spam 3",
+      "used as wanted 2",
+    ]
+    expect steps(result) == ["1 2 2 0 0.0000", "4 7 3 3 1.0000"]
+    expect rows(result, "Conflicts")
+      == ["junk #5 <<n@s>.1@mta>: filed as spam", "inbox #1 <<n@s>.1@mta>: filed as wanted"]
+    expect rows(result, "Left out") == ["junk #7: no Message-ID"]
   })
 }
 

@@ -1,5 +1,5 @@
 import server/scenarios { run_command, write_file }
-import ./commands { both, rows, run_on_bare, steps, usage_error, with_folders, with_values }
+import ./commands { both, counts, rows, run_on_bare, steps, usage_error, with_folders, with_values }
 import ./drawn_mail { Asked, Filed, Mailbox, folder_of }
 import ./messages { Reading, facts, inspect, scored }
 import ./sample_mail { entry, mail, stamped }
@@ -59,6 +59,20 @@ test "a score is a number with nothing after it but one comment" (
   } else if first != :unclosed or not rest.has(:unopened) {  // Those two could make a comment.
     expect score == :not_a_number(value)
   }
+}
+
+test "a score's one comment comes last, and a backslash in it escapes nothing" with scenarios {
+  spam = ["7.3 (a (b) c)", "8 (a) (b)", "(a) 8", `9 (a\)`, "6 (open"]
+  with_values("X-Spam-Score", spam, ["-0.25 (--)"], () => {
+    result = run_command(both)
+    expect counts(result) == ["unusable score 3", "used as spam 2", "used as wanted 1"]
+    expect steps(result) == ["-0.25 -0.25 1 0 0.0000", "7.3 9 2 2 1.0000"]
+    expect rows(result, "Left out") == [
+      `junk #2 <s2@x>: the score "8 (a) (b)" isn't a number`,
+      `junk #3 <s3@x>: the score "(a) 8" isn't a number`,
+      `junk #5 <s5@x>: the score "6 (open" isn't a number`,
+    ]
+  })
 }
 
 test "a score is found at the end of a header of several megabytes" {
