@@ -4,21 +4,51 @@
 import codec
 import extra/mime
 
-// Returns the text that the value stands for. If any words can't be decoded, it returns two texts,
-// with question marks and with digits in their place, and only what's true of both is sure. If such
-// a word may hide the first `sought`, it returns none.
-pub fn readings(value: Str, sought: Str = "") -> List<Text>? {
-  if find_word(value, 0) is none { return [value] }
+// What a header's value stands for.
+pub type Decoded =
+  // Every word was decoded.
+  | whole(Text)
 
-  // A damaged word could have held anything, so it gives way to one that hides what's sought.
-  damaged = "=?no-such-charset?b?{codec.base64("{sought}?")}?="
-  checked = replace_words(value, word => if word.is_intact() { word.source } else { damaged })
-  text = mime.decode_header_text(checked)
-  if find_word(text, 0) is none { return [text] }
+  // Some words can't be decoded. One text has question marks in their place and the other has
+  // digits, so a number that's the same in both doesn't depend on those words.
+  | masked(with_marks: Text, with_digits: Text)
 
+  // A word that can't be decoded may hold the first match for the text that's sought.
+  | may_hide_sought
+
+// `sought` is the text that the caller will look for in the result.
+pub fn decode(value: Str, sought: Str = "") -> Decoded {
+  if find_word(value, 0) is none { return :whole(value) }
+  text = decode_intact_words(value, sought)
+  if find_word(text, 0) is none { return :whole(text) }
+
+  // Each mask is as long as the guess at its word, so the first match only moves if a word has a
+  // part in it.
   guessed = replace_words(text, word => word.guess())
-  masked = ["?", "1"].map(mask => replace_words(text, word => mask.repeat(word.guess().size)))
-  if guessed.find_bytes(sought) == masked[0].find_bytes(sought) { masked } else { none }
+  with_marks = mask_words(text, "?")
+  if guessed.find_bytes(sought) != with_marks.find_bytes(sought) { return :may_hide_sought }
+  :masked(with_marks, mask_words(text, "1"))
+}
+
+// The words that this leaves encoded are those that have an unknown charset, were encoded twice or
+// stand in for damaged ones.
+fn decode_intact_words(value: Str, sought: Str) -> Text {
+  stand_in = stand_in_for_damage(sought)
+  mime.decode_header_text(replace_words(value, word => if word.is_intact() {
+    word.source
+  } else {
+    stand_in
+  }))
+}
+
+// Returns the word that takes a damaged one's place, so that `decode` needs no rule for damage.
+// - mime would guess at the damaged word, but it leaves a word alone if its charset is unknown.
+// - The damaged word could have held anything, so this holds the worst, which is what's sought.
+// - It holds one more character, so that it has a mask even if what's sought is empty.
+fn stand_in_for_damage(sought: Str) -> Text { "=?no-such-charset?b?{codec.base64("{sought}?")}?=" }
+
+fn mask_words(text: Str, mask: Str) -> Text {
+  replace_words(text, word => mask.repeat(word.guess().size))
 }
 
 // `source` is the whole word, and `encoded` is the text in it.

@@ -20,7 +20,7 @@ const padding = ascii_set("<> \t")
 // Unlike a charset, decode_file_name gives each byte that isn't UTF-8 a character of its own.
 fn as_text(value: [u8]) -> Text {
   if value.utf8() is some(written)
-      and encoded_words.readings(written) is some([decoded])
+      and encoded_words.decode(written) is :whole(decoded)
       and not decoded.contains("\u{fffd}") {
     return system.decode_file_name(decoded)
   }

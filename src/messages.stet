@@ -45,15 +45,16 @@ fn read_score(headers: mime.Headers, name: Str, score_after: Str?) -> Reading {
 
 // There's no score if it could depend on text that's still encoded.
 fn parse_encoded(value: Str, score_after: Str?) -> Score {
-  texts =
-    encoded_words.readings(value, score_after else "") else fail scores.ScoreError.not_a_number
-  score = parse_value(texts[0].trim(), score_after)
-  for text in texts[1..] {
-    is_same = (parse_value(text.trim(), score_after) == score) catch _ { false }
-    if not is_same { fail scores.ScoreError.not_a_number }
+  match encoded_words.decode(value, score_after else "") {
+    :whole(text) => parse_value(text.trim(), score_after)
+    :masked(with_marks, with_digits) => {
+      score = parse_value(with_marks.trim(), score_after)
+      is_same = (parse_value(with_digits.trim(), score_after) == score) catch _ { false }
+      if not is_same { fail scores.ScoreError.not_a_number }
+      score
+    }
+    :may_hide_sought => fail scores.ScoreError.not_a_number
   }
-
-  score
 }
 
 // A value without the text is read whole, since older mail has a bare number in the same header.
