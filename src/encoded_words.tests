@@ -1,7 +1,7 @@
 import server/scenarios { run_command }
 import ./commands { both, counts, rows, run_on_bare, steps, with_values }
-import ./messages { Reading, facts, inspect, scored }
-import ./score_headers { score_after }
+import ./messages { facts, scored }
+import ./score_headers { Reading, score_after }
 
 // How a piece of a header's value is written, and whether a reader can be sure what it stands for.
 table Form         | is_readable: Bool {
@@ -79,7 +79,7 @@ test "however a header is encoded, a score that's used is the one that the filte
   only_readable = each(true, false)
   used = pieces.filter(((_, form)) => form.is_readable or not only_readable)
   value = written_in("{before}{score}{after}", used, last)
-  reading = inspect("X-Spam-Score: {value}\n\n", "X-Spam-Score", text).score
+  reading = score_after(text, value)
   if last.is_readable and used.all(((_, form)) => form.is_readable) {
     expect reading == scored(score)
   } else if reading != scored(score) {

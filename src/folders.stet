@@ -4,20 +4,14 @@ import system
 import extra/mbox
 import extra/mime
 import ./messages
+import ./score_headers { ScoreHeader }
 import ./selection { Label, Message }
 
 // The messages of the folders that have been read, and the count of those marked as deleted.
 pub data Mail { messages: List<Message> = [], deleted: Size = 0 }
 
 // Only one message's bytes are in memory at a time.
-pub fn Mail.add_folder(
-  edit self,
-  path: Path,
-  name: Str,
-  label: Label,
-  score_header: Str,
-  score_after: Str?,
-) {
+pub fn Mail.add_folder(edit self, path: Path, name: Str, label: Label, score_header: ScoreHeader) {
   var file = io.reader(path), reader = mbox.Reader.new(), number = 0
   reader.max_message_bytes = system.no_limit
   reader.keeps_quoting = true
@@ -32,7 +26,7 @@ pub fn Mail.add_folder(
     if is_deleted(mime.Headers.parse(message.bytes)) {
       @deleted += 1
     } else {
-      facts = messages.inspect(message.bytes, score_header, score_after)
+      facts = messages.inspect(message.bytes, score_header)
       @messages.push(Message { folder: name, number, label, facts })
     }
   }
@@ -74,6 +68,6 @@ fn thunderbird_flags(headers: mime.Headers) -> Int? {
 
 // A sender can write the header that marks a mail program's own message, but can't keep the filter
 // from adding a score.
-fn is_folder_data(message: mbox.Message, score_header: Str) -> Bool {
+fn is_folder_data(message: mbox.Message, score_header: ScoreHeader) -> Bool {
   message.is_folder_data() and messages.inspect(message.bytes, score_header).score is :missing
 }

@@ -6,6 +6,7 @@ import ./bands
 import ./folders { Mail }
 import ./isotonic
 import ./report
+import ./score_headers { ScoreHeader }
 import ./scores
 import ./selection { Label }
 import ./thresholds { Question }
@@ -48,6 +49,7 @@ NotMbox is Shown {
 }
 
 fn read_mail(options: Options) -> Mail {
+  score_header = ScoreHeader { name: options.header, after: options.score_after }
   var mail = Mail {}, label = Label.spam
   for folder in options.folders {
     file = match folder {
@@ -62,13 +64,7 @@ fn read_mail(options: Options) -> Mail {
       :more(named) => named
     }
 
-    mail.add_folder(
-      file.path(),
-      file.text(),
-      label,
-      options.header,
-      options.score_after,
-    ) catch mbox.FormatError(_) {
+    mail.add_folder(file.path(), file.text(), label, score_header) catch mbox.FormatError(_) {
       fail NotMbox { name: file.text() }
     }
   }

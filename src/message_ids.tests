@@ -1,6 +1,6 @@
 import server/scenarios { run_command, write_file }
 import ./commands { both, counts, rows, steps, with_folders }
-import ./messages { Facts, facts, inspect }
+import ./messages { Facts, facts }
 import ./sample_mail { entry, mail }
 
 fn id_of(value: Str) -> Text? { facts("Message-ID: {value}\n\n").id }
@@ -91,7 +91,7 @@ test "what follows a whole Message-ID isn't part of it" {
 }
 
 test "Message-IDs that aren't UTF-8 stay apart" {
-  ids = [u8(0xe8), 0xe9].map(byte => inspect(concat(["Message-ID: <", [byte], "@x>\n\n"]), "X").id)
+  ids = [u8(0xe8), 0xe9].map(byte => facts(concat(["Message-ID: <", [byte], "@x>\n\n"])).id)
   expect ids[0] != ids[1]
 }
 
@@ -136,8 +136,8 @@ test "Message-IDs match exactly when their bytes do, whatever charsets their mes
 ) {
   second = each(first, other)
   is_same = first == second
-  id = inspect(mail_in(charsets.0, first), "X").id
-  expect (id == inspect(mail_in(charsets.1, second), "X").id) == is_same
+  id = facts(mail_in(charsets.0, first)).id
+  expect (id == facts(mail_in(charsets.1, second)).id) == is_same
 
   // A report is of another delivery only if the mail in it has another ID.
   report = concat([
@@ -149,7 +149,7 @@ test "Message-IDs match exactly when their bytes do, whatever charsets their mes
     "--b--\n",
   ])
 
-  expect inspect(report, "X") == Facts { id, score: :missing, is_forwarded: not is_same }
+  expect facts(report) == Facts { id, score: :missing, is_forwarded: not is_same }
 }
 
 test "an encoded Message-ID is decoded, unless that would lose what sets it apart" {

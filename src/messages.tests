@@ -2,8 +2,9 @@ import tasks
 import server/scenarios { run_command }
 import ./commands { both, counts, rows, steps, with_folders }
 import ./sample_mail { entry, mail, resent }
+import ./scores
 
-pub fn facts(text: Str) -> Facts { inspect(text, "X-Spam-Score") }
+pub fn facts(bytes: [u8]) -> Facts { inspect(bytes, ScoreHeader { name: "X-Spam-Score" }) }
 pub fn scored(text: Str) -> Reading { :scored(scores.parse(text)) }
 
 // Returns SpamAssassin's reports within reports, each of which has the next one as text.
@@ -93,10 +94,7 @@ test "damaged mail doesn't crash or hang the program" (position: u16, new_byte: 
   var input = copy sample.bytes
   index = Int(position) % input.size
   if new_byte is some(byte) { input[index] = byte } else { input.truncate(index) }
-  _ = tasks.isolated(
-    limits: tasks.Limits { cpu: :total(1s), memory: 1 << 28 },
-    () => inspect(input, "X-Spam-Score"),
-  )
+  _ = tasks.isolated(limits: tasks.Limits { cpu: :total(1s), memory: 1 << 28 }, () => facts(input))
 }
 
 fn facts_within(text: Str, memory: Size) -> Facts {

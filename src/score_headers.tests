@@ -1,11 +1,11 @@
 import server/scenarios { run_command, write_file }
 import ./commands { both, counts, rows, run_on_bare, steps, usage_error, with_folders, with_values }
 import ./drawn_mail { Asked, Filed, Mailbox, folder_of }
-import ./messages { Reading, facts, inspect, scored }
+import ./messages { facts, inspect, scored }
 import ./sample_mail { entry, mail, stamped }
 
-pub fn score_after(text: Str, value: Str) -> Reading {
-  inspect("X-Spam-Score: {value}\n\n", "X-Spam-Score", text).score
+pub fn score_after(text: Text?, value: Str) -> Reading {
+  inspect("X-Spam-Score: {value}\n\n", ScoreHeader { name: "X-Spam-Score", after: text }).score
 }
 
 test "the score is read however its field is laid out" {
@@ -23,7 +23,8 @@ test "the score is read however its field is laid out" {
 test "only the named field of the message's own header is a score" {
   expect facts("X-Spam-Scores: 1\n\nX-Spam-Score: 2\n").score == :missing
   expect facts("").score == :missing
-  expect inspect("X-Spam-Score: 1\nX-Other: 2\n\n", "X-Other").score == scored("2")
+  expect inspect("X-Spam-Score: 1\nX-Other: 2\n\n", ScoreHeader { name: "X-Other" }).score
+    == scored("2")
 }
 
 test "a value that isn't a usable number is kept for the report" {
@@ -123,6 +124,67 @@ table Piece | text: Str {
 test "a value without TEXT is read as it is without the option" {
   value = each("7.3", "7.3 (+++)", "7.3 / 15.0", "Score=7.3", "score =7.3", "1e400", "")
   expect score_after("score=", value) == facts("X-Spam-Score: {value}\n\n").score
+}
+
+test "a number at the start of a text is read, whatever follows it" {
+  number = each("7", "+7", "7.", "-.25", "007.000", "0.7e1", "700E-2", "7.e+1", "1e-19")
+  rest = each("", " 5", ", required 6", ")", ";", ".", ". 5", "/15", "-3", "pts", "e", "e+", "é")
+  expect leading_score(number + rest) == scores.parse(number)
+}
+
+test "a number at the start of a text has a score's limits" {
+  largest = "9999999999999999999.999999999999999999"
+  expect "{leading_score("{largest}9)")}" == largest
+  expect leading_score(each("1e19,", "-10000000000000000000 / 15")) fails :too_large
+}
+
+test "a text that doesn't start with a number has no score" {
+  expect leading_score(
+    each("", "-", ".", "-.e1", "e1", "- 7", "--7", "x7", "NaN", "é")
+  ) fails :not_a_number
+}
+
+test "the start of a number in another form isn't taken for a score" {
+  written = each("7,3", "0,5", "1,000.5", "7.5.1", "1e2.5", "10.0.0.1", "0x10", "0XfF")
+  expect leading_score(each("", "-") + written + each("", " required=5,0")) fails :not_a_number
+}
+
+test "a comma or an x that can't be part of the number ends it" {
+  expect leading_score(each("7.0,5.0", "7, 5", "7,BAYES_99", "7,-5", "7x2")) == scores.parse("7")
+  expect leading_score(each("0x", "0xyz")) == scores.parse("0")
+}
+
+fn outcome(read: fn() -> Score fails ScoreError) -> Text {
+  "{read()}" catch e { e.name }
+}
+
+// Says whether the next two characters make a decimal comma, a second point or hex of the number.
+fn goes_on(number: Str, rest: Str) -> Bool {
+  next = rest.first_bytes(2)
+  (next is ",0" | ",7" and number.to_int() is not none)
+    or next is ".0" | ".7"
+    or (next is "x0" | "x7" | "xe" | "xE" and number is "0" | "+0" | "-0")
+}
+
+// Tries each start of the text as a whole score, from the longest down.
+fn model_start(text: Str) -> Text {
+  for size in reverse 1..=text.size {
+    whole = outcome(() => scores.parse(text[..size]))
+    if whole == "not_a_number" { continue }
+    return if goes_on(text[..size], text[size..]) { "not_a_number" } else { whole }
+  }
+
+  "not_a_number"
+}
+
+test "the start of each short text is its longest score, unless the number goes on" {
+  var texts: List<Text> = [""]
+  for _ in 0..5 {
+    texts = texts.flat_map(text => "07+-.,eEx ".char_list().map(last => "{text}{last}"))
+    for text in texts {
+      expect (text, outcome(() => leading_score(text))) == (text, model_start(text))
+    }
+  }
 }
 
 test "--header names the score header" with scenarios {
