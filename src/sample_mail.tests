@@ -20,3 +20,11 @@ pub fn stamped(prefix: Str, values: [Str], header: Str = "X-Spam-Score") -> Text
 
   folder
 }
+
+pub const original = "From: a@x\nMessage-ID: <a@x>\n\nBuy now\n"
+
+// Returns a multipart of some text and this part.
+pub fn carrying(part: Str, boundary: Str = "b") -> Text {
+  "Content-Type: multipart/mixed; boundary={boundary}\n\n--{boundary}\n\nSee this\n"
+    + "--{boundary}\n{part}\n--{boundary}--\n"
+}
