@@ -2,6 +2,7 @@
 
 pub const separator = "From a@x Thu Jan  7 08:00:00 2027\n"
 pub const resent = "Resent-From: b@x\n"
+pub const base64_header = "Content-Transfer-Encoding: base64\n"
 
 // Returns one message of an mbox file.
 pub fn entry(header: Str) -> Text { "{separator}{header}\nbody\n\n" }
