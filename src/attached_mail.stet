@@ -9,7 +9,7 @@ fn has_uuencoded_mail(part: mime.Part) -> Bool {
   text = part.decoded_body_lossy()
   if not text.contains("begin") { return false }
   without_header = concat(["\n", text])
-  part_trees.parse(without_header).0.attachments().any(file => is_attached_mail(file))
+  part_trees.parse(without_header).root.attachments().any(file => is_attached_mail(file))
 }
 
 fn is_attached_mail(attachment: mime.Part) -> Bool {

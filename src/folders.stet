@@ -69,5 +69,6 @@ fn thunderbird_flags(headers: mime.Headers) -> Int? {
 // A sender can write the header that marks a mail program's own message, but can't keep the filter
 // from adding a score.
 fn is_folder_data(message: mbox.Message, score_header: ScoreHeader) -> Bool {
-  message.is_folder_data() and messages.inspect(message.bytes, score_header).score is :missing
+  message.is_folder_data()
+    and selection.flaws_of(messages.inspect(message.bytes, score_header)).has(:no_score)
 }

@@ -3,7 +3,11 @@ import server/scenarios { run_command }
 import ./commands { both, counts, rows, steps, with_folders }
 import ./sample_mail { base64_header, carrying, mail, original }
 
-pub fn is_forward(text: Str) -> Bool { is_forwarded(part_trees.parse(text).0) }
+pub fn is_forward(text: Str) -> Bool {
+  verdict = check(part_trees.parse(text))
+  expect not verdict.is_too_intricate
+  verdict.is_forwarded
+}
 
 const report_header = "Content-Type: message/rfc822; x-spam-type=original\n\n"
 

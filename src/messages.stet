@@ -4,15 +4,20 @@ import ./message_ids
 import ./part_trees
 import ./score_headers { Reading, ScoreHeader }
 
-pub data Facts { id: Text?, score: Reading, is_forwarded: Bool }
+pub data Facts {
+  id: Text?,
+  score: Reading,
+  is_forwarded: Bool = false,
+  is_too_intricate: Bool = false,  // It couldn't be checked in full, so it may be a forward.
+}
 
 pub fn inspect(bytes: [u8], score_header: ScoreHeader) -> Facts {
-  (message, is_whole) = part_trees.parse(bytes)
-  id = message_ids.read(message.headers)
-  is_forwarded = forwarding.is_forwarded(message) catch TooDeep(_) {
-    return Facts { id, score: :unchecked, is_forwarded: false }
+  tree = part_trees.parse(bytes)
+  verdict = forwarding.check(tree)
+  Facts {
+    id: message_ids.read(tree.root.headers),
+    score: score_header.read(tree.root.headers),
+    is_forwarded: verdict.is_forwarded,
+    is_too_intricate: verdict.is_too_intricate,
   }
-
-  score = if is_whole { score_header.read(message.headers) } else { Reading.unchecked }
-  Facts { id, score, is_forwarded }
 }

@@ -19,10 +19,11 @@ fn wrapped(flagged: Str, levels: Size) -> Text {
 }
 
 test "a score isn't used if the mail inside a report can't be read in full" {
-  expect facts("X-Spam-Score: 7\n" + wrapped("To: a@x\n\n", 4)).score == scored("7")
-  expect facts("X-Spam-Score: 7\n" + wrapped("To: a@x\n\n", 5)).score == :unchecked
+  expect facts("X-Spam-Score: 7\n" + wrapped("To: a@x\n\n", 4))
+    == Facts { id: none, score: scored("7") }
+  expect facts("X-Spam-Score: 7\n" + wrapped("To: a@x\n\n", 5)).is_too_intricate
   many_parts = "Content-Type: multipart/mixed; boundary=b\n\n" + "--b\n\n".repeat(10_001)
-  expect facts("X-Spam-Score: 7\n" + wrapped(many_parts, 1)).score == :unchecked
+  expect facts("X-Spam-Score: 7\n" + wrapped(many_parts, 1)).is_too_intricate
 }
 
 test "a forward that's hidden past the limits on parts isn't used" with scenarios {
@@ -105,7 +106,7 @@ const uuencoded_file = "text\nbegin 644 a.zip\n#86)C\n`\nend\n"
 
 test "a long header isn't copied for each uuencoded file" {
   mail = "X-Spam-Score: 7\nTo: {"a@x,".repeat(12_000)}\n\n{uuencoded_file.repeat(10_000)}"
-  expect facts_within(mail, 100 << 20).score == scored("7")
+  expect facts_within(mail, 100 << 20) == Facts { id: none, score: scored("7") }
 }
 
 test "a message takes memory in proportion to its size, whatever it repeats" {

@@ -2,11 +2,15 @@
 import system
 import extra/mime
 
-// Returns the message, and whether all its parts were read. Spam is often malformed, so what can be
-// read of a malformed message is used.
-pub fn parse(bytes: [u8]) -> (mime.Part, Bool) {
-  (message, problems) = mime.parse(bytes, mime.Limits { max_header_bytes: system.no_limit })
-  (message, not problems.any(problem => problem is :too_deep | :too_many_parts | :header_too_long))
+// A message that's too intricate is past one of mime's limits, so some of its parts are missing.
+pub data Tree { root: mime.Part, is_too_intricate: Bool }
+
+// Spam is often malformed, so what can be read of a malformed message is used.
+pub fn parse(bytes: [u8]) -> Tree {
+  (root, problems) = mime.parse(bytes, mime.Limits { max_header_bytes: system.no_limit })
+  is_too_intricate =
+    problems.any(problem => problem is :too_deep | :too_many_parts | :header_too_long)
+  Tree { root, is_too_intricate }
 }
 
 // Returns the parts that aren't multiparts. An attached message is one part.

@@ -93,11 +93,15 @@ fn tally(mail: Mail, chosen: Selection) -> List<(Text, Size)> {
   claim result.sum(row => row.1) == mail.messages.size + mail.deleted
 
   spam = chosen.examples.values().count(example => example.is_spam)
+
+  // Mail that's too intricate has no row of its own.
+  unusable = count_of(:flawed(:bad_score), chosen.outcomes)
+    + count_of(:flawed(:too_intricate), chosen.outcomes)
   [
     ("marked as deleted", mail.deleted),
     (Flaw.forwarded.title, count_of(:flawed(:forwarded), chosen.outcomes)),
     (Flaw.no_score.title, count_of(:flawed(:no_score), chosen.outcomes)),
-    (Flaw.bad_score.title, count_of(:flawed(:bad_score), chosen.outcomes)),
+    (Flaw.bad_score.title, unusable),
     (Flaw.no_id.title, count_of(:flawed(:no_id), chosen.outcomes)),
     ("conflicted", count_of(:conflicted, chosen.outcomes)),
     ("repeated Message-ID", count_of(:repeated, chosen.outcomes)),
@@ -337,7 +341,6 @@ fn explain(flaw: Flaw, facts: Facts) -> Text {
   match (flaw, facts.score) {
     (:bad_score, :not_a_number(value)) => "the score {quoted(value)} isn't a number"
     (:bad_score, :too_large(value)) => "the score {quoted(value)} is too large"
-    (:bad_score, :unchecked) => "its parts are too intricate to rule out a forward"
     else => flaw.title
   }
 }

@@ -7,9 +7,7 @@ import ./scores { Score, ScoreError }
 pub data ScoreHeader { name: Text, after: Text? = none }
 
 // What a message's score header holds. The texts are the header's value, as it's written.
-// `unchecked` means that the message is too intricate to read in full, so its score may be a
-// forwarded copy's.
-pub type Reading = scored(Score) | missing | not_a_number(Text) | too_large(Text) | unchecked
+pub type Reading = scored(Score) | missing | not_a_number(Text) | too_large(Text)
 
 // Each delivery adds its fields at the top, so the first one is the latest filter's.
 pub fn ScoreHeader.read(self, headers: mime.Headers) -> Reading {

@@ -1,7 +1,7 @@
 import server/scenarios { run_command, write_file }
 import ./commands { both, counts, rows, run_on_bare, steps, usage_error, with_folders, with_values }
 import ./drawn_mail { Asked, Filed, Mailbox, folder_of }
-import ./messages { facts, inspect, scored }
+import ./messages { Facts, facts, inspect, scored }
 import ./sample_mail { entry, mail, stamped }
 
 pub fn score_after(text: Text?, value: Str) -> Reading {
@@ -77,7 +77,8 @@ test "a score's one comment comes last, and a backslash in it escapes nothing" w
 }
 
 test "a score is found at the end of a header of several megabytes" {
-  expect facts("To: {"a@x,\n ".repeat(400_000)}b@x\nX-Spam-Score: 1\n\n").score == scored("1")
+  expect facts("To: {"a@x,\n ".repeat(400_000)}b@x\nX-Spam-Score: 1\n\n")
+    == Facts { id: none, score: scored("1") }
 }
 
 test "the score is the number after the first TEXT" {

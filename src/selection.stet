@@ -8,11 +8,12 @@ pub type Label = spam | wanted
 pub data Message { folder: Text, number: Size, label: Label, facts: Facts }
 
 // Why a message can't be an example, whatever else is in the folders.
-pub table Flaw | title: Str {
-  forwarded    | "forwarded copy"
-  no_score     | "no score"
-  bad_score    | "unusable score"
-  no_id        | "no Message-ID"
+pub table Flaw  | title: Str {
+  forwarded     | "forwarded copy"
+  too_intricate | "its parts are too intricate to rule out a forward"
+  no_score      | "no score"
+  bad_score     | "unusable score"
+  no_id         | "no Message-ID"
 }
 
 // What became of a message. It's the first of these that applies.
@@ -31,13 +32,15 @@ pub spec fn is_usable(message: Message) -> Bool {
   message.facts.id is not none
     and message.facts.score is :scored(_)
     and not message.facts.is_forwarded
+    and not message.facts.is_too_intricate
 }
 
 spec fn has_flaw(facts: Facts, flaw: Flaw) -> Bool {
   match flaw {
     :forwarded => facts.is_forwarded
-    :no_score => facts.score is :missing
-    :bad_score => facts.score is not :scored(_) | :missing
+    :too_intricate => facts.is_too_intricate
+    :no_score => not facts.is_too_intricate and facts.score is :missing
+    :bad_score => not facts.is_too_intricate and facts.score is not :scored(_) | :missing
     :no_id => facts.id is none
   }
 }
@@ -49,9 +52,10 @@ pub fn flaws_of(facts: Facts) -> List<Flaw> {
   var flaws = List<Flaw>()
   if facts.is_forwarded { flaws.push(:forwarded) }
   match facts.score {
+    _ if facts.is_too_intricate => flaws.push(:too_intricate)  // Its score doesn't matter then.
     :scored(_) => {}
     :missing => flaws.push(:no_score)
-    :not_a_number(_) | :too_large(_) | :unchecked => flaws.push(:bad_score)
+    :not_a_number(_) | :too_large(_) => flaws.push(:bad_score)
   }
 
   if facts.id is none { flaws.push(:no_id) }
@@ -65,6 +69,7 @@ spec fn sits_in(label: Label, id: Text, mail: [Message]) -> Bool {
 spec fn is_source(message: Message, id: Text, example: Example) -> Bool {
   message.facts.id == id
     and not message.facts.is_forwarded
+    and not message.facts.is_too_intricate
     and message.facts.score == :scored(example.score)
     and example.is_spam == (message.label == :spam)
 }
@@ -141,7 +146,8 @@ pub fn select(mail: [Message]) -> Selection {
   claim every message in mail {
     if message.facts.id is some(id)
         and message.facts.score is :scored(_)
-        and not message.facts.is_forwarded {
+        and not message.facts.is_forwarded
+        and not message.facts.is_too_intricate {
       result.examples.has(id) != result.conflicts.has(id)
     }
   }

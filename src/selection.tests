@@ -20,6 +20,14 @@ test "a Message-ID is counted once, by its first usable copy" {
   expect chosen.sources == [2]
 }
 
+test "mail that's too intricate is never an example, and its score is no further flaw" {
+  score = each(scored("1"), Reading.missing, Reading.not_a_number("high"))
+  facts = Facts { id: "a", score, is_too_intricate: true }
+  chosen = select([Message { folder: "folder", number: 1, label: :spam, facts }])
+  expect chosen.examples.is_empty()
+  expect flaws_of(facts) == [:too_intricate]
+}
+
 test "any copy under the other label makes a conflict" {
   other = filed(:wanted, "a", each(scored("1"), Reading.missing), is_forwarded: each(false, true))
   chosen = select([
