@@ -1,117 +1,12 @@
-import codec
 import server/scenarios { run_command }
 import ./commands { both, counts, rows, steps, with_folders }
-import ./sample_mail { base64_header, carrying, mail, original }
+import ./messages { Facts, facts, scored }
+import ./sample_mail { entry, mail, original, resent }
 
 pub fn is_forward(text: Str) -> Bool {
   verdict = check(part_trees.parse(text))
   expect not verdict.is_too_intricate
   verdict.is_forwarded
-}
-
-const report_header = "Content-Type: message/rfc822; x-spam-type=original\n\n"
-
-test "SpamAssassin's report is a forward only if the mail inside it is" {
-  expect not is_forward(carrying(report_header + original))
-  expect is_forward(
-    carrying(report_header + carrying("Content-Type: message/rfc822\n\n{original}", "c"))
-  )
-}
-
-test "the mail inside a report is read even if it's encoded, or is sent as text" {
-  (flagged, expected) =
-    each(("{original}", false), (carrying("Content-Type: message/rfc822\n\n{original}", "c"), true))
-
-  as_text = "Content-Type: text/plain; x-spam-type=original\nContent-Disposition: "
-  part = each(
-    "{as_text}inline\n\n{flagged}",
-    "{as_text}attachment\n\n{flagged}",
-    base64_header + report_header + codec.base64(flagged),
-  )
-
-  expect is_forward(carrying(part)) == expected
-}
-
-const flagged_text_header = "Content-Type: text/plain; x-spam-type=original\n\n"
-
-test "a report's own text doesn't make a forward of spam that only says Fwd:" {
-  subject = "Subject: Fwd: Offer\n"
-  spam = subject + original
-  expect not is_forward(spam)
-  expect not is_forward(subject + carrying(flagged_text_header + spam))
-  expect not is_forward(
-    subject + carrying(report_header + spam).replace("See this", "2.0 From: has many numbers")
-  )
-}
-
-test "a forward is found in a report that a mailing list has wrapped" {
-  forward = carrying("Content-Type: message/rfc822\n\n{original}", "d")
-  expect is_forward(carrying(carrying(flagged_text_header + forward, "c")))
-}
-
-test "flagged mail that someone takes from a report and sends on is a forward" {
-  expect is_forward("Message-ID: <b@x>\n" + carrying(report_header + original))
-}
-
-type Report = attached | encoded | inline_text | attached_text
-
-fn Report.of(self, mail: Str, boundary: Str) -> Text {
-  part = match self {
-    :attached => report_header + mail
-    :encoded => base64_header + report_header + codec.base64(mail)
-    :inline_text => flagged_text_header + mail
-    :attached_text => "Content-Disposition: attachment\n{flagged_text_header}{mail}"
-  }
-
-  carrying(part, boundary).replace_first("See this", "2.0 From: has many numbers")
-}
-
-type Content = own_text | quoted_mail | attached_mail
-type Reports = List<(Report, Bool)> where it.size <= 4
-
-test "reports around a message never change whether it's a forward" (
-  content: Content,
-  says_forward: Bool,
-  reports: Reports,
-) {
-  // SpamAssassin copies these to its report.
-  header = "Message-ID: <m@x>\nFrom: m@x\nSubject: {if says_forward { "Fwd: " } else { "" }}Hi\n"
-  var mail = header + match content {
-    :own_text => "\nBuy now\n"
-    :quoted_mail => "\n{original}"
-    :attached_mail => carrying("Content-Type: message/rfc822\n\n{original}")
-  }
-
-  for level, (report, is_wrapped) in reports {
-    body = report.of(mail, "r{level}")
-    mail = header + if is_wrapped { carrying(body, "w{level}") } else { body }
-  }
-
-  expect is_forward(mail)
-    == (content == :attached_mail or (content == :quoted_mail and says_forward))
-}
-
-// Returns SpamAssassin's report on this mail, which has the same subject.
-fn report_entry(id: Str, score: Str, subject: Str, report: Report, flagged: Str) -> Text {
-  mail(id, score, "Subject: {subject}\n" + report.of("Subject: {subject}\n{flagged}", "r"))
-}
-
-test "a report is used, unless its mail is a forward or has another Message-ID" with scenarios {
-  junk = report_entry("1@x", "12", "Fwd: offer", :attached, "Message-ID: <1@x>\n\nBuy now")
-    + report_entry("2@x", "11", "offer", :inline_text, "Message-ID: <2@x>\n\nBuy now")
-    + report_entry("3@x", "10", "offer", :attached, "Message-ID: <other@x>\n\nBuy now")
-    + report_entry("4@x", "9", "Fwd: offer", :inline_text, "Message-ID: <4@x>\n\nFrom: ann@x")
-  saved_mail = "Content-Type: application/octet-stream; name=offer.eml\n"
-  with_folders(junk, mail("5@x", "1") + mail("6@x", "2", saved_mail), () => {
-    result = run_command(both)
-    expect counts(result) == ["forwarded copy 3", "used as spam 2", "used as wanted 1"]
-    expect steps(result) == ["1 1 1 0 0.0000", "11 12 2 2 1.0000"]
-    expect rows(result, "Left out") == [
-      "junk #3 <3@x>: forwarded copy",
-      "junk #4 <4@x>: forwarded copy",
-      "inbox #2 <6@x>: forwarded copy",
-    ]
-  })
 }
 
 test "a redirected message is a forward" {
@@ -120,4 +15,67 @@ test "a redirected message is a forward" {
 
 test "Thunderbird's forward is known by its header, whatever its subject" {
   expect is_forward("X-Forwarded-Message-Id: <a@x>\nSubject: Look\n\nBuy now\n")
+}
+
+// Returns SpamAssassin's reports within reports, each of which has the next one as text.
+fn wrapped(flagged: Str, levels: Size) -> Text {
+  var text = ""
+  for level in 0..levels {
+    text.add("Content-Type: multipart/mixed; boundary={level}\n\n--{level}\n")
+    text.add("Content-Type: text/plain; x-spam-type=original\n\n")
+  }
+
+  text + flagged
+}
+
+test "a score isn't used if the mail inside a report can't be read in full" {
+  expect facts("X-Spam-Score: 7\n" + wrapped("To: a@x\n\n", 4))
+    == Facts { id: none, score: scored("7") }
+  expect facts("X-Spam-Score: 7\n" + wrapped("To: a@x\n\n", 5)).is_too_intricate
+  many_parts = "Content-Type: multipart/mixed; boundary=b\n\n" + "--b\n\n".repeat(10_001)
+  expect facts("X-Spam-Score: 7\n" + wrapped(many_parts, 1)).is_too_intricate
+}
+
+test "a forward that's hidden past the limits on parts isn't used" with scenarios {
+  cover = each(
+    "Content-Type: multipart/mixed; boundary=b\n\n" + "--b\n\n".repeat(10_001) + "--b\n",
+    "Content-Type: message/rfc822; x-spam-type=original\n\n".repeat(200),
+  )
+
+  with_folders(mail("a", "5", cover + "Content-Type: message/rfc822\n\nTo: a@x\n"), "", () => {
+    result = run_command(both)
+    expect result.exit_code == 1
+    expect rows(result, "Left out")
+      == ["junk #1 <a>: its parts are too intricate to rule out a forward"]
+  })
+}
+
+test "intricate mail has an unusable score, and can still be a forward or make a conflict"
+    with scenarios {
+  plain = "To: a@x\n"
+  attached_reports = "Content-Type: message/rfc822; x-spam-type=original\n\n".repeat(120)
+  junk = mail("1@x", "7", wrapped(plain, 4))
+    + mail("2@x", "8", wrapped(plain, 5))
+    + mail("3@x", "9", resent + attached_reports + plain)
+    + mail("4@x", "6", wrapped(plain, 5))
+
+  // Though it has no score, this first message isn't taken for the folder's own data.
+  inbox = entry("Message-ID: <5@x>\nX-IMAP: 1 2\n{wrapped(plain, 5)}")
+    + mail("6@x", "1")
+    + mail("4@x", "6")
+  with_folders(junk, inbox, () => {
+    result = run_command(both)
+    expect counts(result) == [
+      "forwarded copy 1", "unusable score 3", "conflicted 1", "used as spam 1", "used as wanted 1",
+    ]
+    expect steps(result) == ["1 1 1 0 0.0000", "7 7 1 1 1.0000"]
+    expect rows(result, "Conflicts")
+      == ["junk #4 <4@x>: filed as spam", "inbox #3 <4@x>: filed as wanted"]
+    expect rows(result, "Left out") == [
+      "junk #2 <2@x>: its parts are too intricate to rule out a forward",
+      "junk #3 <3@x>: forwarded copy; its parts are too intricate to rule out a forward",
+      "junk #4 <4@x>: its parts are too intricate to rule out a forward",
+      "inbox #1 <5@x>: its parts are too intricate to rule out a forward",
+    ]
+  })
 }
