@@ -4,15 +4,29 @@ import system
 import extra/mime
 import ./encoded_words
 
-// Returns the ID without its comments, its spaces or its outer angle brackets, which some senders
-// leave out.
+// Returns the ID in the form that's compared. That has no comments or spaces, and no angle brackets
+// at either end, since senders leave those out or double them.
 pub fn read(headers: mime.Headers) -> Text? {
   // `get` would convert the value from the charset of the message's text.
   fields = headers.fields()
   field = try fields.first_where(each => each.name.equals_no_case_ascii("message-id"))
   text = without_comments(as_text(field.unfolded_value()))
   id = first_id(text.trim()).trim_chars(padding).replace(" ", "").replace("\t", "")
-  if id.is_empty() { none } else { with_pairs_closed(id) }
+  if id.is_empty() { none } else { id }
+}
+
+// Returns the ID in the form that's printed: inside one pair of brackets, and as many more as give
+// each of its own a partner. So "1.Shop<a@x" is printed as "<1.Shop<a@x>>".
+pub fn in_brackets(id: Str) -> Text {
+  var unopened = 0, unclosed = 0
+  for byte in id.bytes {
+    if byte == '<' { unclosed += 1 }
+    if byte == '>' {
+      if unclosed > 0 { unclosed -= 1 } else { unopened += 1 }
+    }
+  }
+
+  "<{"<".repeat(unopened)}{id}{">".repeat(unclosed)}>"
 }
 
 const padding = ascii_set("<> \t")
@@ -79,16 +93,3 @@ fn runs_on(rest: Str, is_last: Bool) -> Bool {
 }
 
 const word_end = ascii_set(" \t(")
-
-// Trimming "<<a@x>.1@mta>" takes an inner bracket with the outer ones, so this puts it back.
-fn with_pairs_closed(id: Str) -> Text {
-  var unopened = 0, unclosed = 0
-  for byte in id.bytes {
-    if byte == '<' { unclosed += 1 }
-    if byte == '>' {
-      if unclosed > 0 { unclosed -= 1 } else { unopened += 1 }
-    }
-  }
-
-  "{"<".repeat(unopened)}{id}{">".repeat(unclosed)}"
-}

@@ -81,8 +81,8 @@ test "a Message-ID's own brackets count, even if they're unbalanced or it has no
 }
 
 test "a Message-ID is named with its inner brackets" {
-  expect id_of("<1.Shop <n@s>>") == "1.Shop<n@s>"
-  expect id_of("<<n@s>.1@mta>") == "<n@s>.1@mta"
+  expect id_of("<1.Shop <n@s>>").map(id => in_brackets(id)) == "<1.Shop<n@s>>"
+  expect id_of("<<n@s>.1@mta>").map(id => in_brackets(id)) == "<<n@s>.1@mta>"
 }
 
 test "what follows a whole Message-ID isn't part of it" {

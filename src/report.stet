@@ -4,6 +4,7 @@ import unicode
 import ./bands { Band }
 import ./folders { Mail }
 import ./isotonic { Example, Step }
+import ./message_ids
 import ./messages { Facts }
 import ./probabilities { FourPlaces, shows, shows_no_fall }
 import ./scores { Score }
@@ -350,6 +351,6 @@ fn quoted(value: Str) -> Text { "\"{value.replace("\t", " ")}\"" }
 
 // These lines aren't a table, where one sender's enormous Message-ID would widen every row.
 fn line(message: Message, remark: Str) -> Text {
-  id = if message.facts.id is some(id) { " <{id}>" } else { "" }
+  id = if message.facts.id is some(id) { " {message_ids.in_brackets(id)}" } else { "" }
   printf.replace_control_chars("{message.folder} #{message.number}{id}: {remark}") + "\n"
 }
