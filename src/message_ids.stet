@@ -10,7 +10,7 @@ pub fn read(headers: mime.Headers) -> Text? {
   // `get` would convert the value from the charset of the message's text.
   fields = headers.fields()
   field = try fields.first_where(each => each.name.equals_no_case_ascii("message-id"))
-  text = without_comments(as_text(field.unfolded_value()))
+  text = blank_out_comments(as_text(field.unfolded_value()))
   id = first_id(text.trim()).trim_chars(padding).replace(" ", "").replace("\t", "")
   if id.is_empty() { none } else { id }
 }
@@ -31,19 +31,24 @@ pub fn in_brackets(id: Str) -> Text {
 
 const padding = ascii_set("<> \t")
 
-// Unlike a charset, decode_file_name gives each byte that isn't UTF-8 a character of its own.
+// Returns the value as text in which different IDs stay different. Unlike a charset,
+// decode_file_name gives each byte that isn't UTF-8 a character of its own.
 fn as_text(value: [u8]) -> Text {
   if value.utf8() is some(written)
       and encoded_words.decode(written) is :whole(decoded)
-      and not decoded.contains("\u{fffd}") {
+      and not decoded.contains(unreadable) {
     return system.decode_file_name(decoded)
   }
 
   system.decode_file_name(value)
 }
 
+// mime gives this for any bytes that an encoded word's charset lacks, so IDs that differ only in
+// such bytes would decode to the same text.
+const unreadable = "\u{fffd}"
+
 // Puts a space in place of each comment. A parenthesis that's quoted or never closed starts none.
-fn without_comments(value: Str) -> Text {
+fn blank_out_comments(value: Str) -> Text {
   var text = "", copied = 0, opened = 0, depth = 0, is_quoted = false, is_escaped = false
   for at, byte in value.bytes {
     match byte {
@@ -68,28 +73,40 @@ fn without_comments(value: Str) -> Text {
   text + value[copied..]
 }
 
-// Drops what follows an ID whose brackets have all closed, such as a second ID.
+// Drops what follows a whole ID, such as a remark or a second ID. An ID that starts with a bracket
+// is whole after the first group that closes all its brackets, unless it's still empty or runs on.
 fn first_id(text: Str) -> Str {
-  inside = text.strip_prefix("<") else return text
-  var end = 0, depth = 0, has_content = false
-  for stretch in inside.split('<') {
-    end += 1 + stretch.size
-    depth += 1 - stretch.count(">")
-    (content, after) = stretch.cut_last('>')
-    has_content = has_content or not content.trim_chars(padding).is_empty()
-    if depth <= 0 and has_content and after is some(rest) and not runs_on(rest, end == text.size) {
-      return text[..end - rest.size]
-    }
+  if not text.starts_with("<") { return text }
+  var rest = text, unclosed = 0, has_content = false
+  while not rest.is_empty() {
+    (group, after) = cut_group(rest)
+    unclosed += 1 - group.count(">")
+    has_content = has_content or not group.trim_chars(padding).is_empty()
+    is_closed = group.ends_with(">") and unclosed <= 0
+    if is_closed and has_content and not runs_on(after) { return text[..text.size - after.size] }
+    rest = after[after.bytes.find_or_end('<')..]
   }
 
   text
 }
 
-// An ID runs on after the bracket in "<a@x>.1@mta" and "<a@x>.<1>", but not in "<a@x> by mta",
-// "<a@x>,<b@x>" or "<a@x>.". `rest` is the text up to the next "<", or else the last text.
-fn runs_on(rest: Str, is_last: Bool) -> Bool {
-  word = rest.cut_in(word_end).0
-  word is not "" | "," | ";" and not (is_last and word == ".")
+// Returns the group that the text starts with, and what's after it. A group runs from a "<" through
+// the last ">" before the next "<", or else up to that "<". So the groups of "<1.Shop <a@x>> by
+// mta" are "<1.Shop " and "<a@x>>".
+fn cut_group(text: Str) -> (Str, Str) {
+  next = 1 + text[1..].bytes.find_or_end('<')
+  end = if text[..next].find_last('>') is some(at) { at + 1 } else { next }
+  (text[..end], text[end..])
 }
 
-const word_end = ascii_set(" \t(")
+// An ID runs on after the bracket in "<a@x>.1@mta" and "<a@x>.<1>", but not in "<a@x> by mta",
+// "<a@x>,<b@x>" or "<a@x>.".
+fn runs_on(after: Str) -> Bool {
+  match after.cut_in(word_end).0 {
+    "" | "," | ";" => false
+    "." => after.has('<')
+    else => true
+  }
+}
+
+const word_end = ascii_set(" \t(<")
