@@ -108,6 +108,6 @@ fn fitted_probability(steps: [Step], score: Score) -> i128 {
   proved require isotonic.rises(steps), any step in steps { step.low <= score <= step.high }
   claim result == scaled_fit(steps, score) and 0 <= result <= fitted_scale
 
-  step = steps[steps.partition_point(each => each.high < score)]
+  step = steps[isotonic.find_step(score, steps)]
   (fitted_scale * step.spam + step.size - 1) / step.size
 }

@@ -124,6 +124,20 @@ pub fn fit(examples: [Example]) -> List<Step> {
   steps
 }
 
+// Where a score lies in the fit. Below the first step or above the last, it has one neighbor.
+pub type Place = within(Step) | between(below: Step?, above: Step?)
+
+pub fn place_of(score: Score, steps: [Step]) -> Place {
+  at = find_step(score, steps)
+  if steps.get(at) is some(step) and step.covers(score) { return :within(step) }
+  :between(steps.get(at - 1), steps.get(at))
+}
+
+// Returns the position of the step that covers the score, or else of where such a step would go.
+pub fn find_step(score: Score, steps: [Step]) -> Size {
+  steps.partition_point(step => step.high < score)
+}
+
 // The squared error, times `scale` squared, of giving each of the step's examples the probability
 // `guess(score) / scale`.
 spec fn squared_error(step: Step, examples: [Example], guess: fn(Score) -> Int, scale: Int) -> Int {

@@ -25,6 +25,14 @@ test "equal scores are weighed together before they're compared with lower ones"
     == [step(1, 1, 2, 1), step(2, 2, 3, 2)]
 }
 
+test "a score lies within a step, or between its neighbors" {
+  (low, high) = (step(1, 2, 2, 0), step(4, 5, 2, 2))
+  expect place_of(Score(each(1, 2)), [low, high]) == :within(low)
+  expect place_of(Score(3), [low, high]) == :between(low, high)
+  expect place_of(Score(0), [low, high]) == :between(none, low)
+  expect place_of(Score(6), [low, high]) == :between(high, none)
+}
+
 fn spam_rate(examples: [Example], low: Score, high: Score) -> F64 {
   inside = examples.filter(example => low <= example.score <= high)
   F64(inside.count(example => example.is_spam)) / F64(inside.size)

@@ -3,7 +3,7 @@ import printf
 import unicode
 import ./bands { Band }
 import ./folders { Mail }
-import ./isotonic { Example, Step }
+import ./isotonic { Example, Place, Step }
 import ./message_ids
 import ./messages { Facts }
 import ./probabilities { FourPlaces, shows, shows_no_fall }
@@ -245,7 +245,7 @@ fn threshold_row(answer: Answer, steps: [Step], wanted: Size, spam: Size) -> Lis
   [
     asked(answer.question),
     if trial.threshold is some(score) { "{score}" } else { "none" },
-    if trial.threshold is some(score) { meaning(score, steps) } else { "-" },
+    if trial.threshold is some(score) { meaning(isotonic.place_of(score, steps)) } else { "-" },
     "{trial.lost}",
     probabilities.text(trial.lost, wanted),
     probabilities.interval_text(trial.lost, wanted),
@@ -262,13 +262,16 @@ fn asked(question: Question) -> Text {
   }
 }
 
-// Returns the probability of the step that covers the score, or else the range that it lies in.
-fn meaning(score: Score, steps: [Step]) -> Text {
-  at = steps.partition_point(step => step.high < score)
-  if at < steps.size and steps[at].covers(score) { return probability(steps[at]) }
-  below = if at > 0 { probability(steps[at - 1]) } else { "0.0000" }
-  above = if at < steps.size { probability(steps[at]) } else { "1.0000" }
-  "{below} to {above}"
+// Returns a step's probability, or the range between two steps'.
+fn meaning(place: Place) -> Text {
+  match place {
+    :within(step) => probability(step)
+    :between(below, above) => {
+      low = if below is some(step) { probability(step) } else { "0.0000" }
+      high = if above is some(step) { probability(step) } else { "1.0000" }
+      "{low} to {high}"
+    }
+  }
 }
 
 fn probability(step: Step) -> Text { probabilities.text(step.spam, step.size) }
