@@ -6,6 +6,23 @@ part proofs/fitting, proofs/least_squares
 
 pub data Example { score: Score, is_spam: Bool }
 
+// How many of the examples have each label.
+pub data Mix { spam: Size, wanted: Size }
+
+pub spec fn is_mix_of(mix: Mix, examples: [Example]) -> Bool {
+  mix.spam == examples.count(example => example.is_spam)
+    and mix.wanted == examples.count(example => not example.is_spam)
+}
+
+pub fn Mix.of(examples: [Example]) -> Mix {
+  claim is_mix_of(result, examples)
+
+  spam = examples.count(example => example.is_spam)
+  Mix { spam, wanted: examples.size - spam }
+}
+
+pub fn Mix.has_both_kinds(self) -> Bool { @spam > 0 and @wanted > 0 }
+
 // The examples that score from `low` to `high`. Their fitted probability is `spam / size`.
 pub data Step { low: Score, high: Score, size: Size, spam: Size }
   where low <= high, size >= 1, spam <= size

@@ -4,7 +4,7 @@ import io
 import extra/mbox
 import ./bands
 import ./folders { Mail }
-import ./isotonic
+import ./isotonic { Mix }
 import ./report
 import ./score_headers { ScoreHeader }
 import ./scores
@@ -77,9 +77,10 @@ pub fn main() -> u8 {
   mail = read_mail(options) catch e { return io.report(2, "calibrate: {e}") }
   chosen = selection.select(mail.messages)
   examples = chosen.examples.values()
+  mix = Mix.of(examples)
   steps = isotonic.fit(examples)
   measured = bands.measure(examples, steps, options.band_width)
-  answers = thresholds.answer(options.questions, examples)
+  answers = thresholds.answer(options.questions, examples, mix)
   lost = if options.list_lost {
     thresholds.lost_at(thresholds.lowest(answers), examples)
   } else {
@@ -87,13 +88,13 @@ pub fn main() -> u8 {
   }
 
   io.with_stdout(
-    print => print(report.render(mail, chosen, steps, measured, answers, lost))
+    print => print(report.render(mail, chosen, mix, steps, measured, answers, lost))
   ) catch e {
     return io.report(3, "calibrate: the output is incomplete: {e}")
   }
 
   if steps.is_empty() { return io.report(1, "calibrate: no message could be used") }
-  if answers.size < options.questions.size {
+  if not options.questions.is_empty() and not mix.has_both_kinds() {
     return io.report(1, "calibrate: a threshold needs both kinds of mail, spam and wanted")
   }
 

@@ -3,24 +3,26 @@ import printf
 import unicode
 import ./bands { Band }
 import ./folders { Mail }
-import ./isotonic { Example, Place, Step }
+import ./isotonic { Example, Mix, Place, Step }
 import ./message_ids
 import ./messages { Facts }
 import ./probabilities { FourPlaces, shows, shows_no_fall }
 import ./scores { Score }
-import ./selection { Flaw, Message, Outcome, Selection }
+import ./selection { Flaw, Message, Selection }
 import ./thresholds { Answer, Question, Threshold }
 
 // Sections with nothing in them are left out. `lost` has the positions of the examples to list.
 pub fn render(
   mail: Mail,
   chosen: Selection,
+  mix: Mix,
   steps: [Step],
   measured: [Band],
   answers: [Answer],
   lost: [Size],
 ) -> Text {
   proved require selection.accounts_for(chosen, mail.messages)
+  proved require isotonic.is_mix_of(mix, chosen.examples.values())
   proved require isotonic.is_fit_of(steps, chosen.examples.values())
   proved require bands.are_bands_of(measured, chosen.examples.values(), steps)
   proved require thresholds.are_counts_of(answers, chosen.examples.values())
@@ -35,11 +37,11 @@ pub fn render(
     if is_conflicted(message, chosen.conflicts) { result.contains(conflict_line(message)) }
   }
 
-  var text = summary(mail, chosen)
+  var text = summary(mail, chosen, mix)
   if not steps.is_empty() { add_section(edit text, calibration(steps)) }
   if not measured.is_empty() { add_section(edit text, reliability(measured)) }
   if not answers.is_empty() {
-    add_section(edit text, threshold_table(answers, steps, chosen.examples.values()))
+    add_section(edit text, threshold_table(answers, steps, mix, chosen.examples.values()))
   }
 
   if not lost.is_empty() {
@@ -77,42 +79,39 @@ fn section(title: Str, rows: [List<Text>], alignments: [unicode.Align]) -> Text 
   "{title}\n{unicode.format_table(rows, alignments)}"
 }
 
-fn summary(mail: Mail, chosen: Selection) -> Text {
+fn summary(mail: Mail, chosen: Selection, mix: Mix) -> Text {
   proved require selection.accounts_for(chosen, mail.messages)
+  proved require isotonic.is_mix_of(mix, chosen.examples.values())
 
   used = chosen.examples.size
-  spam = chosen.examples.values().count(example => example.is_spam)
   var rows: List<List<Text>> = [["messages read", "{mail.messages.size + mail.deleted}"]]
-  for (title, count) in tally(mail, chosen) { rows.push(["  {title}", "{count}"]) }
-  if used > 0 { rows.push(["spam fraction", probabilities.text(spam, used)]) }
+  for (title, count) in tally(mail, chosen, mix) { rows.push(["  {title}", "{count}"]) }
+  if used > 0 {
+    rows.push(["spam fraction", probabilities.text(mix.spam, used)])
+  }
+
   section("Summary", rows, [:left, :right])
 }
 
 // Returns the rows below the summary's total.
-fn tally(mail: Mail, chosen: Selection) -> List<(Text, Size)> {
+fn tally(mail: Mail, chosen: Selection, mix: Mix) -> List<(Text, Size)> {
   proved require selection.accounts_for(chosen, mail.messages)
+  proved require isotonic.is_mix_of(mix, chosen.examples.values())
   claim result.sum(row => row.1) == mail.messages.size + mail.deleted
 
-  spam = chosen.examples.values().count(example => example.is_spam)
-
   // Mail that's too intricate has no row of its own.
-  unusable = count_of(:flawed(:bad_score), chosen.outcomes)
-    + count_of(:flawed(:too_intricate), chosen.outcomes)
+  unusable = chosen.count(:flawed(:bad_score)) + chosen.count(:flawed(:too_intricate))
   [
     ("marked as deleted", mail.deleted),
-    (Flaw.forwarded.title, count_of(:flawed(:forwarded), chosen.outcomes)),
-    (Flaw.no_score.title, count_of(:flawed(:no_score), chosen.outcomes)),
+    (Flaw.forwarded.title, chosen.count(:flawed(:forwarded))),
+    (Flaw.no_score.title, chosen.count(:flawed(:no_score))),
     (Flaw.bad_score.title, unusable),
-    (Flaw.no_id.title, count_of(:flawed(:no_id), chosen.outcomes)),
-    ("conflicted", count_of(:conflicted, chosen.outcomes)),
-    ("repeated Message-ID", count_of(:repeated, chosen.outcomes)),
-    ("used as spam", spam),
-    ("used as wanted", chosen.examples.size - spam),
+    (Flaw.no_id.title, chosen.count(:flawed(:no_id))),
+    ("conflicted", chosen.count(:conflicted)),
+    ("repeated Message-ID", chosen.count(:repeated)),
+    ("used as spam", mix.spam),
+    ("used as wanted", mix.wanted),
   ]
-}
-
-fn count_of(wanted: Outcome, outcomes: [Outcome]) -> Size {
-  outcomes.count(outcome => outcome == wanted)
 }
 
 fn calibration(steps: [Step]) -> Text {
@@ -203,8 +202,8 @@ spec fn shows_band(row: List<Text>, band: Band) -> Bool {
     and shows(row[5], band.spam, band.size)
 }
 
-fn threshold_table(answers: [Answer], steps: [Step], examples: [Example]) -> Text {
-  proved require thresholds.are_counts_of(answers, examples)
+fn threshold_table(answers: [Answer], steps: [Step], mix: Mix, examples: [Example]) -> Text {
+  proved require thresholds.are_counts_of(answers, examples), isotonic.is_mix_of(mix, examples)
 
   var rows: List<List<Text>> = [
     [
@@ -212,20 +211,23 @@ fn threshold_table(answers: [Answer], steps: [Step], examples: [Example]) -> Tex
       "missed share",
     ],
   ]
-  rows.append(threshold_rows(answers, steps, examples))
+  rows.append(threshold_rows(answers, steps, mix, examples))
   section("Thresholds", rows, [unicode.Align.right; 8])
 }
 
-fn threshold_rows(answers: [Answer], steps: [Step], examples: [Example]) -> List<List<Text>> {
-  proved require thresholds.are_counts_of(answers, examples)
+fn threshold_rows(
+  answers: [Answer],
+  steps: [Step],
+  mix: Mix,
+  examples: [Example],
+) -> List<List<Text>> {
+  proved require thresholds.are_counts_of(answers, examples), isotonic.is_mix_of(mix, examples)
   claim result.size == answers.size
   claim every at, answer in answers {
     shows_threshold(result[at], answer.trial.threshold, examples)
   }
 
-  wanted = examples.count(example => not example.is_spam)
-  spam = examples.count(example => example.is_spam)
-  answers.map(answer => threshold_row(answer, steps, wanted, spam))
+  answers.map(answer => threshold_row(answer, steps, mix))
 }
 
 spec fn shows_threshold(row: List<Text>, threshold: Threshold, examples: [Example]) -> Bool {
@@ -238,8 +240,10 @@ spec fn shows_threshold(row: List<Text>, threshold: Threshold, examples: [Exampl
     and shows(row[7], missed, examples.count(example => example.is_spam))
 }
 
-fn threshold_row(answer: Answer, steps: [Step], wanted: Size, spam: Size) -> List<Text> {
-  proved require answer.trial.lost <= wanted, wanted > 0, answer.trial.missed <= spam, spam > 0
+fn threshold_row(answer: Answer, steps: [Step], mix: Mix) -> List<Text> {
+  proved require mix.has_both_kinds(),
+    answer.trial.lost <= mix.wanted,
+    answer.trial.missed <= mix.spam
 
   trial = answer.trial
   [
@@ -247,10 +251,10 @@ fn threshold_row(answer: Answer, steps: [Step], wanted: Size, spam: Size) -> Lis
     if trial.threshold is some(score) { "{score}" } else { "none" },
     if trial.threshold is some(score) { meaning(isotonic.place_of(score, steps)) } else { "-" },
     "{trial.lost}",
-    probabilities.text(trial.lost, wanted),
-    probabilities.interval_text(trial.lost, wanted),
+    probabilities.text(trial.lost, mix.wanted),
+    probabilities.interval_text(trial.lost, mix.wanted),
     "{trial.missed}",
-    probabilities.text(trial.missed, spam),
+    probabilities.text(trial.missed, mix.spam),
   ]
 }
 

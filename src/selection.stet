@@ -28,6 +28,8 @@ pub data Selection {
   sources: List<Size>,
 }
 
+pub fn Selection.count(self, outcome: Outcome) -> Size { @outcomes.count(each => each == outcome) }
+
 pub spec fn is_usable(message: Message) -> Bool {
   message.facts.id is not none
     and message.facts.score is :scored(_)

@@ -1,6 +1,6 @@
 // What a threshold would lose and miss among the fit's examples, and which threshold is best.
 import cli
-import ./isotonic { Example }
+import ./isotonic { Example, Mix }
 import ./scores { Score }
 
 part proofs/choosing
@@ -207,18 +207,21 @@ pub spec fn are_counts_of(answers: [Answer], examples: [Example]) -> Bool {
 }
 
 // Returns an answer to each question, in order, or none at all unless there are both kinds of mail.
-pub fn answer(questions: [Question], examples: [Example]) -> List<Answer> {
+pub fn answer(questions: [Question], examples: [Example], mix: Mix) -> List<Answer> {
+  proved require isotonic.is_mix_of(mix, examples)
   claim result.size == if has_both_kinds(examples) { questions.size } else { 0 }
   claim are_counts_of(result, examples)
   claim every at, each in result {
     each.question == questions[at] and serves(each.trial.threshold, each.question, examples)
   }
 
-  wanted = examples.count(example => not example.is_spam)
-  if questions.is_empty() or wanted == 0 or wanted == examples.size { return [] }
+  if questions.is_empty() or not mix.has_both_kinds() { return [] }
 
   trials = candidates(examples)
-  questions.map(question => Answer { question, trial: choose(question, trials, examples, wanted) })
+  questions.map(question => Answer {
+    question,
+    trial: choose(question, trials, examples, mix.wanted),
+  })
 }
 
 pub fn lowest(answers: [Answer]) -> Threshold {
