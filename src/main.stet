@@ -5,6 +5,7 @@ import extra/mbox
 import ./bands
 import ./folders { Mail }
 import ./isotonic { Mix }
+import ./lost_mail
 import ./report
 import ./score_headers { ScoreHeader }
 import ./scores
@@ -82,7 +83,7 @@ pub fn main() -> u8 {
   measured = bands.measure(examples, steps, options.band_width)
   answers = thresholds.answer(options.questions, examples, mix)
   lost = if options.list_lost {
-    thresholds.lost_at(thresholds.lowest(answers), examples)
+    lost_mail.find(thresholds.lowest(answers), chosen, mail.messages)
   } else {
     []
   }

@@ -4,14 +4,14 @@ import unicode
 import ./bands { Band }
 import ./folders { Mail }
 import ./isotonic { Example, Mix, Place, Step }
+import ./lost_mail { Lost }
 import ./message_ids
 import ./messages { Facts }
 import ./probabilities { FourPlaces, shows, shows_no_fall }
-import ./scores { Score }
 import ./selection { Flaw, Message, Selection }
 import ./thresholds { Answer, Question, Threshold }
 
-// Sections with nothing in them are left out. `lost` has the positions of the examples to list.
+// Sections with nothing in them are left out.
 pub fn render(
   mail: Mail,
   chosen: Selection,
@@ -19,7 +19,7 @@ pub fn render(
   steps: [Step],
   measured: [Band],
   answers: [Answer],
-  lost: [Size],
+  lost: [Lost],
 ) -> Text {
   proved require selection.accounts_for(chosen, mail.messages)
   proved require isotonic.is_mix_of(mix, chosen.examples.values())
@@ -44,10 +44,7 @@ pub fn render(
     add_section(edit text, threshold_table(answers, steps, mix, chosen.examples.values()))
   }
 
-  if not lost.is_empty() {
-    add_section(edit text, lost_list(lost, mail.messages, chosen))
-  }
-
+  if not lost.is_empty() { add_section(edit text, lost_list(lost)) }
   if not chosen.conflicts.is_empty() {
     add_section(edit text, conflicts(mail.messages, chosen.conflicts))
   }
@@ -280,17 +277,11 @@ fn meaning(place: Place) -> Text {
 
 fn probability(step: Step) -> Text { probabilities.text(step.spam, step.size) }
 
-fn lost_list(lost: [Size], mail: [Message], chosen: Selection) -> Text {
-  examples = chosen.examples.values()
+fn lost_list(lost: [Lost]) -> Text {
   var lines = "Lost\n"
-  for at in lost {
-    append(edit lines, lost_line(mail[chosen.sources[at]], examples[at].score))
-  }
-
+  for each in lost { append(edit lines, line(each.message, "score {each.score}")) }
   lines
 }
-
-fn lost_line(message: Message, score: Score) -> Text { line(message, "score {score}") }
 
 // Lists every copy of each conflicted Message-ID, so that the wrong one can be found and moved.
 fn conflicts(mail: [Message], ids: Set<Text>) -> Text {
