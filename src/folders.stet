@@ -10,7 +10,8 @@ import ./selection { Label, Message }
 // The messages of the folders that have been read, and the count of those marked as deleted.
 pub data Mail { messages: List<Message> = [], deleted: Size = 0 }
 
-// Only one message's bytes are in memory at a time.
+// Holds one message's bytes at a time. But to check a Content-Length, mbox reads as far ahead as it
+// says, so a false one can bring the rest of the folder into memory.
 pub fn Mail.add_folder(edit self, path: Path, name: Str, label: Label, score_header: ScoreHeader) {
   var file = io.reader(path), reader = mbox.Reader.new(), number = 0
   reader.max_message_bytes = system.no_limit

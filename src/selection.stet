@@ -19,13 +19,12 @@ pub table Flaw  | title: Str {
 // What became of a message. It's the first of these that applies.
 pub type Outcome = flawed(Flaw) | conflicted | repeated | used
 
-// The first two are by Message-ID, so no ID can have two examples. Each message has an outcome, at
-// its own position. `sources` has the position of each example's message, in the examples' order.
+// What was made of the mail.
 pub data Selection {
-  examples: Map<Text, Example>,
-  conflicts: Set<Text>,
-  outcomes: List<Outcome>,
-  sources: List<Size>,
+  examples: Map<Text, Example>,  // by Message-ID, so that no ID can have two
+  conflicts: Set<Text>,          // the Message-IDs that are filed under both labels
+  outcomes: List<Outcome>,       // one for each message, in the mail's order
+  sources: List<Size>,           // for each example in order, its message's position in the mail
 }
 
 pub fn Selection.count(self, outcome: Outcome) -> Size { @outcomes.count(each => each == outcome) }
@@ -132,11 +131,6 @@ fn ids_in(label: Label, mail: [Message]) -> Set<Text> {
 pub fn select(mail: [Message]) -> Selection {
   claim accounts_for(result, mail)
 
-  // Every example has the score and label of a message that wasn't forwarded.
-  claim every id, example in result.examples {
-    any message in mail { is_source(message, id, example) }
-  }
-
   // Nobody filed a copy of an example under the other label.
   claim every message in mail {
     if message.facts.id is some(id) and result.examples.get(id) is some(example) {
@@ -163,7 +157,8 @@ pub fn select(mail: [Message]) -> Selection {
     }
   }
 
-  // Each example's source is the copy that was used, and the examples are in reading order.
+  // Every example has a source, which is the usable copy that gave its score and label. The
+  // examples are in reading order.
   claim result.sources.size == result.examples.size
   claim every i, at in result.sources {
     at < mail.size
@@ -181,10 +176,6 @@ pub fn select(mail: [Message]) -> Selection {
     invariant outcomes.size == at and outcomes.count(outcome => outcome is :used) == examples.size
     invariant every id: Text {
       examples.has(id) == (has_usable_copy(id, mail[..at]) and not conflicts.has(id))
-    }
-
-    invariant every id, example in examples {
-      any source in mail { is_source(source, id, example) }
     }
 
     invariant every i in 0..at { is_outcome_of(outcomes[i], mail[i], mail[..i], conflicts) }
