@@ -41,7 +41,10 @@ pub fn render(
   if not steps.is_empty() { add_section(edit text, calibration(steps)) }
   if not measured.is_empty() { add_section(edit text, reliability(measured)) }
   if not answers.is_empty() {
-    add_section(edit text, threshold_table(answers, steps, mix, chosen.examples.values()))
+    add_section(
+      edit text,
+      threshold_table(answers, steps, mix, proof_only(chosen.examples.values())),
+    )
   }
 
   if not lost.is_empty() { add_section(edit text, lost_list(lost)) }
@@ -199,7 +202,12 @@ spec fn shows_band(row: List<Text>, band: Band) -> Bool {
     and shows(row[5], band.spam, band.size)
 }
 
-fn threshold_table(answers: [Answer], steps: [Step], mix: Mix, examples: [Example]) -> Text {
+fn threshold_table(
+  answers: [Answer],
+  steps: [Step],
+  mix: Mix,
+  examples: ProofOnly<List<Example>>,
+) -> Text {
   proved require thresholds.are_counts_of(answers, examples), isotonic.is_mix_of(mix, examples)
 
   var rows: List<List<Text>> = [
@@ -216,7 +224,7 @@ fn threshold_rows(
   answers: [Answer],
   steps: [Step],
   mix: Mix,
-  examples: [Example],
+  examples: ProofOnly<List<Example>>,
 ) -> List<List<Text>> {
   proved require thresholds.are_counts_of(answers, examples), isotonic.is_mix_of(mix, examples)
   claim result.size == answers.size
@@ -238,9 +246,8 @@ spec fn shows_threshold(row: List<Text>, threshold: Threshold, examples: [Exampl
 }
 
 fn threshold_row(answer: Answer, steps: [Step], mix: Mix) -> List<Text> {
-  proved require mix.has_both_kinds(),
-    answer.trial.lost <= mix.wanted,
-    answer.trial.missed <= mix.spam
+  proved require answer.trial.lost <= mix.wanted, mix.wanted > 0
+  proved require answer.trial.missed <= mix.spam, mix.spam > 0
 
   trial = answer.trial
   [
