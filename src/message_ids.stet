@@ -80,7 +80,7 @@ fn first_id(text: Str) -> Str {
   var rest = text, unclosed = 0, has_content = false
   while not rest.is_empty() {
     (group, after) = cut_group(rest)
-    unclosed += 1 - group.count(">")
+    unclosed += 1 - group.bytes.count(byte => byte == '>')
     has_content = has_content or not group.trim_chars(padding).is_empty()
     is_closed = group.ends_with(">") and unclosed <= 0
     if is_closed and has_content and not runs_on(after) { return text[..text.size - after.size] }
