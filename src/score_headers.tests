@@ -150,6 +150,11 @@ test "the start of a number in another form isn't taken for a score" {
   expect leading_score(each("", "-") + written + each("", " required=5,0")) fails :not_a_number
 }
 
+test "other forms of number are read as far as they look like a score" {
+  (written, score) = each(("3e4f1a", "30000"), ("1.234,5", "1.234"), ("1'000", "1"))
+  expect score_after("score=", "score={written}") == scored(score)
+}
+
 test "a comma or an x that can't be part of the number ends it" {
   expect leading_score(each("7.0,5.0", "7, 5", "7,BAYES_99", "7,-5", "7x2")) == scores.parse("7")
   expect leading_score(each("0x", "0xyz")) == scores.parse("0")
