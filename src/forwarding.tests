@@ -1,7 +1,7 @@
 import server/scenarios { run_command }
 import ./commands { both, counts, rows, steps, with_folders }
 import ./messages { Facts, facts, scored }
-import ./sample_mail { entry, mail, original, resent }
+import ./sample_mail { entry, flagged_text_header, mail, original, report_header, resent }
 
 pub fn is_forward(text: Str) -> Bool {
   verdict = check(part_trees.parse(text))
@@ -22,7 +22,7 @@ fn wrapped(flagged: Str, levels: Size) -> Text {
   var text = ""
   for level in 0..levels {
     text.add("Content-Type: multipart/mixed; boundary={level}\n\n--{level}\n")
-    text.add("Content-Type: text/plain; x-spam-type=original\n\n")
+    text.add(flagged_text_header)
   }
 
   text + flagged
@@ -39,7 +39,7 @@ test "a score isn't used if the mail inside a report can't be read in full" {
 test "a forward that's hidden past the limits on parts isn't used" with scenarios {
   cover = each(
     "Content-Type: multipart/mixed; boundary=b\n\n" + "--b\n\n".repeat(10_001) + "--b\n",
-    "Content-Type: message/rfc822; x-spam-type=original\n\n".repeat(200),
+    report_header.repeat(200),
   )
 
   with_folders(mail("a", "5", cover + "Content-Type: message/rfc822\n\nTo: a@x\n"), "", () => {
@@ -53,7 +53,7 @@ test "a forward that's hidden past the limits on parts isn't used" with scenario
 test "intricate mail has an unusable score, and can still be a forward or make a conflict"
     with scenarios {
   plain = "To: a@x\n"
-  attached_reports = "Content-Type: message/rfc822; x-spam-type=original\n\n".repeat(120)
+  attached_reports = report_header.repeat(120)
   junk = mail("1@x", "7", wrapped(plain, 4))
     + mail("2@x", "8", wrapped(plain, 5))
     + mail("3@x", "9", resent + attached_reports + plain)

@@ -4,6 +4,10 @@ pub const separator = "From a@x Thu Jan  7 08:00:00 2027\n"
 pub const resent = "Resent-From: b@x\n"
 pub const base64_header = "Content-Transfer-Encoding: base64\n"
 
+// These start the part of SpamAssassin's report that has the flagged mail, attached or as text.
+pub const report_header = "Content-Type: message/rfc822; x-spam-type=original\n\n"
+pub const flagged_text_header = "Content-Type: text/plain; x-spam-type=original\n\n"
+
 // Returns one message of an mbox file.
 pub fn entry(header: Str) -> Text { "{separator}{header}\nbody\n\n" }
 

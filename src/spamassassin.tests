@@ -2,9 +2,7 @@ import codec
 import server/scenarios { run_command }
 import ./commands { both, counts, rows, steps, with_folders }
 import ./forwarding { is_forward }
-import ./sample_mail { base64_header, carrying, mail, original }
-
-const report_header = "Content-Type: message/rfc822; x-spam-type=original\n\n"
+import ./sample_mail { base64_header, carrying, flagged_text_header, mail, original, report_header }
 
 test "SpamAssassin's report is a forward only if the mail inside it is" {
   expect not is_forward(carrying(report_header + original))
@@ -26,8 +24,6 @@ test "the mail inside a report is read even if it's encoded, or is sent as text"
 
   expect is_forward(carrying(part)) == expected
 }
-
-const flagged_text_header = "Content-Type: text/plain; x-spam-type=original\n\n"
 
 test "a report's own text doesn't make a forward of spam that only says Fwd:" {
   subject = "Subject: Fwd: Offer\n"
