@@ -165,25 +165,25 @@ the work between reading the mail and printing the report. They take what was re
 as given, so they can't tell if a score was misread, a forward was missed or two Message-IDs were
 taken for one. They rule out a crash only in the fit and in rounding a probability.
 
-The examples are chosen correctly:
+These rules are about the choice of examples:
 - A Message-ID is a conflict exactly when it's filed as both spam and wanted, and then it gives no
   example.
 - Any other Message-ID gives one example, with the score and label of its first usable copy, or none
   if it has no such copy. A copy is usable if it has a score, and is neither a forward nor too
   intricate to check for one.
 
-The fit uses just those examples, and is right for them:
+These are about the fit, which uses just those examples:
 - The probability never falls as the score rises, and lies from 0 to 1.
 - Each row's counts are exactly those of the examples in its range, and every example is in one row.
 - It's the isotonic fit: no other fit that never falls has a smaller squared error.
 - Before they're rounded, the examples' probabilities average to exactly their spam fraction.
 
-The bands are right:
+These are about the bands:
 - Each has the given width and starts at a multiple of it, and every example is in exactly one.
 - A band's counts are exactly those of the examples in it. Its `fitted` is the mean of their
   probabilities, taken to 15 places and then rounded to four.
 
-The thresholds are right:
+These are about the thresholds:
 - If there's both spam and wanted mail among the examples, each option gets an answer, in order. Its
   lost and missed counts are exactly those of the examples.
 - A chosen threshold is an example's score or `none`, and one that `--max-lost` chooses never loses
@@ -191,7 +191,7 @@ The thresholds are right:
 - The examples picked for Lost are exactly those that a threshold loses, each once, with the highest
   score first and ties in reading order. Each example keeps track of the copy that it came from.
 
-The report shows those results:
+These are about the report:
 - In Calibration and Reliability, `examples` and `spam` show those counts. Calibration's
   `probability` and Reliability's `observed` show the share that's spam, to four places.
 - Calibration's `probability` and Reliability's `fitted` stay from 0 to 1 after rounding, and never
