@@ -34,16 +34,14 @@ pub fn decode(value: Str, sought: Str = "") -> Decoded {
 // stand in for damaged ones.
 fn decode_intact_words(value: Str, sought: Str) -> Text {
   stand_in = stand_in_for_damage(sought)
-  mime.decode_header_text(replace_words(value, word => if word.is_intact() {
-    word.source
-  } else {
-    stand_in
-  }))
+  checked = replace_words(value, word => if word.is_intact() { word.source } else { stand_in })
+  mime.decode_header_text(checked)
 }
 
 // Returns the word that takes a damaged one's place, so that `decode` needs no rule for damage.
 // - mime would guess at the damaged word, but it leaves a word alone if its charset is unknown.
-// - The damaged word could have held anything, so this holds the worst, which is what's sought.
+// - The damaged word could have held anything, so this holds the worst, which is what's sought. But
+//   `guess` only reads that back if it's ASCII, which is the open question in NOTES.md.
 // - It holds one more character, so that it has a mask even if what's sought is empty.
 fn stand_in_for_damage(sought: Str) -> Text { "=?no-such-charset?b?{codec.base64("{sought}?")}?=" }
 
