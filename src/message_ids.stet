@@ -79,24 +79,24 @@ fn first_id(text: Str) -> Str {
   if not text.starts_with("<") { return text }
   var rest = text, unclosed = 0, has_content = false
   while not rest.is_empty() {
-    (group, after) = cut_group(rest)
+    (group, after, from_next_group) = cut_group(rest)
     unclosed += 1 - group.bytes.count(byte => byte == '>')
     has_content = has_content or not group.trim_chars(padding).is_empty()
     is_closed = group.ends_with(">") and unclosed <= 0
     if is_closed and has_content and not runs_on(after) { return text[..text.size - after.size] }
-    rest = after[after.bytes.find_or_end('<')..]
+    rest = from_next_group
   }
 
   text
 }
 
-// Returns the group that the text starts with, and what's after it. A group runs from a "<" through
-// the last ">" before the next "<", or else up to that "<". So the groups of "<1.Shop <a@x>> by
-// mta" are "<1.Shop " and "<a@x>>".
-fn cut_group(text: Str) -> (Str, Str) {
+// Returns the group that the text starts with, the text after it, and the text from the next group
+// on. A group runs from a "<" through the last ">" before the next "<", or else up to that "<". So
+// "<1.Shop <a@x>> by mta" has the groups "<1.Shop " and "<a@x>>".
+fn cut_group(text: Str) -> (Str, Str, Str) {
   next = 1 + text[1..].bytes.find_or_end('<')
   end = if text[..next].find_last('>') is some(at) { at + 1 } else { next }
-  (text[..end], text[end..])
+  (text[..end], text[end..], text[next..])
 }
 
 // An ID runs on after the bracket in "<a@x>.1@mta" and "<a@x>.<1>", but not in "<a@x> by mta",
